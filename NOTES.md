@@ -1,0 +1,18 @@
+# Notes
+
+## Open questions about the spec
+- **What is a journey?** Here it's the whole itinerary, out and back, and a stopover doesn't start a
+  new one. That keeps a limit under the other reading too (each one-way trip), but may collect less.
+- **Is a quick turnaround a connection?** The spec classifies a stop by elapsed time, so here it is:
+  a day trip's stop is a connection if it's short enough, and so is a quick change of airports.
+- **On which day does a child's age count?** Here it's the local date of the first departure, for
+  the whole journey. Some authorities go by the date of each flight.
+
+## Rules that must always hold
+1. A stop is a connection or a stopover by how long I really wait, whatever the local clocks say.
+2. A charge that's limited per journey is never on my ticket more often than allowed.
+3. My fares and the charges listed for me add up to my total, in the currency's smallest unit.
+4. I never pay a charge that I'm exempt from, or one that doesn't apply to my flight.
+5. The price that I'm shown is the full price. No charge that's due is left out, and if one can't
+   be worked out, I get no price at all.
+6. Each charge is rounded once, the way its ticket's currency says, and by less than one step.
