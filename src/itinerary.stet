@@ -1,0 +1,123 @@
+// Checks a journey's flights, and classifies the stops between them.
+import ./local_time { LocalTime }
+import ./places { AirportCode, Airports, Place }
+
+pub data Flight { from: AirportCode, to: AirportCode, departs: LocalTime, arrives: LocalTime }
+
+pub type Minutes = Int where it >= 0
+
+// The longest waits that still count as connections.
+pub data ConnectionLimits {
+  domestic_minutes: Minutes,  // Between two flights that are both within the same country.
+  international_minutes: Minutes,
+}
+
+pub type StopKind = connection | stopover
+pub data Stop { kind: StopKind, wait: Duration }
+
+// A flight, with all that the charges need to know about it. The journey's first leg has no stop
+// before it, and its last has none after it.
+pub data Leg { from: Place, to: Place, stop_before: Stop?, stop_after: Stop? }
+
+// Flights are numbered from 1.
+pub type ItineraryError =
+  | no_flights
+  | unknown_airport(AirportCode)
+  | arrives_too_early(flight: Int)
+  | departs_too_early(flight: Int)
+
+pub ItineraryError is Shown {
+  fn text(self) -> Text {
+    match self {
+      :no_flights => "the booking has no flights"
+      :unknown_airport(airport) => "the airport {airport} isn't in the tables"
+      :arrives_too_early(flight) => "flight {flight} doesn't arrive after it departs"
+      :departs_too_early(flight) => "flight {flight} departs before the one before it arrives"
+    }
+  }
+}
+
+// Whether `stop` is right for the wait between two flights. No local clock is mentioned here.
+pub spec fn is_stop_between(
+  stop: Stop,
+  inbound: Flight,
+  outbound: Flight,
+  airports: Airports,
+  limits: ConnectionLimits,
+) -> Bool {
+  home = airports.get(inbound.from)
+  is_domestic = airports.get(inbound.to) == home
+    and airports.get(outbound.from) == home
+    and airports.get(outbound.to) == home
+  minutes = if is_domestic { limits.domestic_minutes } else { limits.international_minutes }
+  elapsed = outbound.departs.instant.micros() - inbound.arrives.instant.micros()
+  stop.wait.micros() == elapsed and (stop.kind is :connection) == (elapsed <= minutes * 60_000_000)
+}
+
+fn stop_between(
+  inbound: Flight,
+  outbound: Flight,
+  airports: Airports,
+  limits: ConnectionLimits,
+) -> Stop {
+  claim is_stop_between(result, inbound, outbound, airports, limits)
+
+  home = airports.get(inbound.from)
+  others = [inbound.to, outbound.from, outbound.to]
+  is_domestic = others.all(airport => airports.get(airport) == home)
+  minutes = if is_domestic { limits.domestic_minutes } else { limits.international_minutes }
+  wait = outbound.departs.instant - inbound.arrives.instant
+  Stop { kind: if wait <= 1m * minutes { :connection } else { :stopover }, wait }
+}
+
+fn locate(airport: AirportCode, airports: Airports) -> Place {
+  country = airports.get(airport) else fail ItineraryError.unknown_airport(airport)
+  Place { airport, country }
+}
+
+fn check_order(flights: [Flight]) {
+  if flights.is_empty() { fail ItineraryError.no_flights }
+  for at, flight in flights {
+    if flight.arrives.instant <= flight.departs.instant {
+      fail ItineraryError.arrives_too_early(at + 1)
+    }
+
+    if at > 0 and flight.departs.instant < flights[at - 1].arrives.instant {
+      fail ItineraryError.departs_too_early(at + 1)
+    }
+  }
+}
+
+// Returns a leg for each flight. The flights have to be in the order in which they're flown.
+pub fn legs_of(flights: [Flight], airports: Airports, limits: ConnectionLimits) -> List<Leg> {
+  claim if succeeds { result.size == flights.size and flights.size > 0 }
+  claim if succeeds {
+    result[0].stop_before is none and result[result.size - 1].stop_after is none
+  }
+
+  claim if succeeds {
+    every at in 1..flights.size {
+      result[at].stop_before is some(stop)
+        and result[at - 1].stop_after == stop
+        and is_stop_between(stop, flights[at - 1], flights[at], airports, limits)
+    }
+  }
+
+  check_order(flights)
+  stops = List.filled_by(
+    flights.size - 1,
+    at => stop_between(flights[at], flights[at + 1], airports, limits),
+  )
+
+  var legs = List<Leg>()
+  for at, flight in flights {
+    legs.push(Leg {
+      from: locate(flight.from, airports),
+      to: locate(flight.to, airports),
+      stop_before: stops.get(at - 1),
+      stop_after: stops.get(at),
+    })
+  }
+
+  legs
+}

@@ -1,0 +1,33 @@
+import time
+
+// A time as a timetable gives it, such as 2027-03-01T09:30:00+01:00.
+pub data LocalTime {
+  instant: Moment,
+  offset: time.Offset,  // The minutes by which the local clock is ahead of UTC.
+}
+
+pub LocalTime is Shown {
+  fn text(self) -> Text { time.Timestamp.of(@instant).format_with_offset(@offset) }
+}
+
+pub LocalTime is FromText {
+  misfit = "must be a time with its offset, such as 2027-03-01T09:30:00+01:00"
+
+  fn read(text: Str) -> LocalTime? {
+    (timestamp, offset) = time.Timestamp.parse_zoned(text) catch _ { return none }
+    LocalTime { instant: timestamp.moment(), offset }
+  }
+}
+
+// The date on the local calendar, which may not be the date in UTC.
+pub fn LocalTime.date(self) -> time.Date { time.date(@instant + 1m * @offset) }
+
+test "a time keeps its local date and its offset" {
+  late = LocalTime.read("2027-03-01T23:30:00-08:00") else panic("that's a time")
+  expect late.instant == time.parse("2027-03-02T07:30:00Z")
+  expect late.date() == time.Date.of(2027, 3, 1)
+  expect "{late}" == "2027-03-01T23:30:00-08:00"
+}
+
+expect LocalTime.read("2027-03-01T23:30:00") is none
+expect LocalTime.read("2027-02-29T10:00:00Z") is none
