@@ -13,6 +13,11 @@ pub type Decimals = Int where 0 <= it <= 4  // ISO 4217 has no currency with mor
 pub type Step = Int where it >= 1
 pub type Rounding = half_up | up | down
 
+pub type CurrencyCode = Text
+  where it.size == 3 and it.bytes.all(byte => byte is 'A'..='Z'), "must be three capital letters"
+
+pub data Money { amount: Amount, currency: CurrencyCode }
+
 pub data Currency {
   decimals: Decimals,
   round_to: Step = 1,  // A calculated charge is a multiple of this many smallest units.

@@ -1,0 +1,61 @@
+// A tax or a fee, and the rules for which flights it applies to.
+import ./itinerary { Leg }
+import ./money { Money, Percent }
+import ./places { Area }
+
+pub data Charge {
+  name: Text,
+  on: Event,
+  connections: ConnectionRule = :charged,
+  rates: List<Rate>,  // The first one that covers a flight sets the price.
+}
+
+// The end of the flight whose stop decides whether the passenger is connecting.
+pub type Event = departure | arrival
+
+pub type ConnectionRule = charged | exempt | only
+
+// A condition that's none holds for every flight.
+pub data Rate { from: Area? = none, to: Area? = none, route: Route? = none, price: Price }
+
+pub type Route = domestic | international
+
+// A percentage is taken of the flight's base fare, and never of other charges.
+pub type Price = fixed(Money) | percent(Percent)
+
+// Whether the charge's rule for connections lets it apply to this flight.
+pub fn Charge.fits_stop(self, leg: Leg) -> Bool {
+  stop = match @on {
+    :departure => leg.stop_before
+    :arrival => leg.stop_after
+  }
+
+  is_connecting = stop?.kind == :connection
+  match @connections {
+    :charged => true
+    :exempt => not is_connecting
+    :only => is_connecting
+  }
+}
+
+pub fn Rate.covers(self, leg: Leg) -> Bool {
+  route: Route = if leg.from.country == leg.to.country { :domestic } else { :international }
+  if @route is some(required) and required != route { return false }
+  if @from is some(area) and not leg.from.is_in(area) { return false }
+  if @to is some(area) and not leg.to.is_in(area) { return false }
+  true
+}
+
+// Returns none if the charge doesn't apply to this flight.
+pub fn Charge.price_on(self, leg: Leg) -> Price? {
+  claim (result is not none) == (@fits_stop(leg) and @rates.any(rate => rate.covers(leg)))
+
+  // A passenger who's only changing planes doesn't pay a charge that exempts connections.
+  claim if @connections is :exempt and result is not none {
+    (if @on is :departure { leg.stop_before } else { leg.stop_after })?.kind != :connection
+  }
+
+  if not @fits_stop(leg) { return none }
+  rate = try @rates.first_where(each_rate => each_rate.covers(leg))
+  rate.price
+}

@@ -1,0 +1,49 @@
+import ./helpers { airports, flight, limits }
+import ./itinerary
+
+// A connection in London, a stopover in New York, and the journey's end in Chicago.
+fn legs() -> List<Leg> {
+  flights = [
+    flight("EDI", "03-01T07:00:00Z", "LHR", "03-01T08:30:00Z"),
+    flight("LHR", "03-01T11:00:00Z", "JFK", "03-01T14:00:00-05:00"),
+    flight("JFK", "03-05T09:00:00-05:00", "ORD", "03-05T10:45:00-06:00"),
+  ]
+  itinerary.legs_of(flights, airports, limits)
+}
+
+fn applies(charge: Charge) -> List<Bool> { legs().map(leg => charge.price_on(leg) is not none) }
+
+const everywhere = Rate { price: :percent(1) }
+const fee = Charge { name: "Fee", on: :departure, rates: [everywhere] }
+
+test "a departure charge goes by the stop before the flight" {
+  expect applies(fee) == [true, true, true]
+  expect applies(Charge { ..fee, connections: :exempt }) == [true, false, true]
+  expect applies(Charge { ..fee, connections: :only }) == [false, true, false]
+}
+
+test "an arrival charge goes by the stop after the flight" {
+  expect applies(Charge { ..fee, on: :arrival }) == [true, true, true]
+  expect applies(Charge { ..fee, on: :arrival, connections: :exempt }) == [false, true, true]
+  expect applies(Charge { ..fee, on: :arrival, connections: :only }) == [true, false, false]
+}
+
+fn covered(rate: Rate) -> List<Bool> { legs().map(leg => rate.covers(leg)) }
+
+test "a rate covers the flights that meet all of its conditions" {
+  expect covered(Rate { ..everywhere, from: ["GB"] }) == [true, true, false]
+  expect covered(Rate { ..everywhere, from: ["LHR", "US"] }) == [false, true, true]
+  expect covered(Rate { ..everywhere, to: ["US"] }) == [false, true, true]
+  expect covered(Rate { ..everywhere, from: ["GB"], to: ["US"] }) == [false, true, false]
+  expect covered(Rate { ..everywhere, route: :domestic }) == [true, false, true]
+  expect covered(Rate { ..everywhere, to: ["US"], route: :international }) == [false, true, false]
+}
+
+test "the first rate that covers a flight sets its price" {
+  banded = Charge {
+    ..fee,
+    rates: [Rate { to: ["GB"], price: :percent(2) }, Rate { from: ["GB"], price: :percent(3) }],
+  }
+
+  expect legs().map(leg => banded.price_on(leg)) == [some(:percent(2)), some(:percent(3)), none]
+}
