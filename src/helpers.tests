@@ -1,7 +1,10 @@
 // Values that the tests of several modules share.
+import ./charges { Charge, Price }
 import ./itinerary { ConnectionLimits, Flight }
 import ./local_time { LocalTime }
+import ./money { Amount, Currency, CurrencyCode, Money }
 import ./places { AirportCode, Airports }
+import ./tariff { Tables }
 
 pub const airports: Airports = Map.of_pairs([
   ("LHR", "GB"),
@@ -22,4 +25,23 @@ pub fn local(text: Str) -> LocalTime {
 
 pub fn flight(from: AirportCode, departs: Str, to: AirportCode, arrives: Str) -> Flight {
   Flight { from, to, departs: local(departs), arrives: local(arrives) }
+}
+
+pub fn fixed(amount: Amount, currency: CurrencyCode) -> Price { :fixed(Money { amount, currency }) }
+
+pub fn tables_with(charges: [(Text, Charge)]) -> Tables {
+  Tables {
+    airports,
+    connection_limits: limits,
+    currencies: Map.of_pairs([
+      ("USD", Currency { decimals: 2 }),
+      ("GBP", Currency { decimals: 2, rounding: :down }),
+      ("JPY", Currency { decimals: 0, round_to: 10, rounding: :up }),
+    ]),
+    exchange_rates: Map.of_pairs([
+      ("GBP", Map.of_pairs([("USD", 1.25), ("JPY", 189.2)])),
+      ("USD", Map.of_pairs([("JPY", 151.37)])),
+    ]),
+    charges: Map.of_pairs(charges),
+  }
 }

@@ -65,12 +65,21 @@ pub fn Currency.percent_of(self, fare: Amount, percent: Percent) -> Amount? {
   @round(i128(fare) * percent.units, 1_000_000)
 }
 
+// Whether `converted` is the rounded value in `to` of `amount` in `from`. A rate has 12 places.
+pub spec fn is_converted(
+  converted: Int,
+  amount: Int,
+  from: Currency,
+  rate: ExchangeRate,
+  to: Currency,
+) -> Bool {
+  is_rounded(converted, amount * rate.units, 10.pow(12 + from.decimals - to.decimals), to)
+}
+
 // Converts an amount of the currency `from` into this one. Returns none if the result is too large
 // for an Amount.
 pub fn Currency.convert(self, amount: Amount, from: Currency, rate: ExchangeRate) -> Amount? {
-  claim if result is some(converted) {
-    is_rounded(converted, amount * rate.units, 10.pow(12 + from.decimals - @decimals), self)
-  }
+  claim if result is some(converted) { is_converted(converted, amount, from, rate, self) }
 
   @round(i128(amount) * rate.units, 10.pow(12 + from.decimals - @decimals))
 }

@@ -1,0 +1,32 @@
+import ./helpers { fixed, tables_with }
+
+fn with_rate(rate: Rate) -> Tariff {
+  Tariff(tables_with([("XX", Charge { name: "Fee", on: :departure, rates: [rate] })]))
+}
+
+test "a rate may only name places and currencies that the tables list" {
+  price = fixed(100, "GBP")
+  _ = with_rate(Rate { from: ["GB", "JFK"], to: ["JP"], price })
+  expect with_rate(Rate { from: ["GB", "UK"], price }) fails :unknown_place("XX", "UK")
+  expect with_rate(Rate { to: ["JKF"], price }) fails :unknown_place("XX", "JKF")
+  expect with_rate(Rate { price: fixed(100, "EUR") }) fails :unknown_currency("XX", "EUR")
+}
+
+test "a price is worked out in the ticket's currency" {
+  tariff = Tariff(tables_with([]))
+  expect tariff.cost(:percent(7.5), 20_000, "USD") == 1500
+  expect tariff.cost(fixed(1300, "GBP"), 20_000, "USD") == 1625
+  expect tariff.cost(fixed(560, "USD"), 20_000, "JPY") == 850  // 847.672, rounded up to tens.
+}
+
+test "an amount that's already in the ticket's currency is charged as it's written" {
+  expect Tariff(tables_with([])).cost(fixed(1001, "JPY"), 0, "JPY") == 1001
+}
+
+test "a price that can't be worked out is refused" {
+  tariff = Tariff(tables_with([]))
+  expect tariff.cost(fixed(100, "USD"), 0, "GBP") fails :no_exchange_rate("USD", "GBP")
+  expect tariff.cost(:percent(1), 0, "EUR") fails :unknown_currency("EUR")
+  expect tariff.cost(:percent(200), Int.max_value(), "USD") fails :too_large
+  expect tariff.cost(fixed(Int.max_value(), "GBP"), 0, "USD") fails :too_large
+}
