@@ -1,0 +1,72 @@
+// The library's entry point, which prices a whole booking.
+import ./itinerary { Flight, Stop }
+import ./money { Amount, CurrencyCode, Decimals }
+import ./passengers { Passenger }
+import ./tariff { Tariff }
+import ./tickets { Ticket }
+
+pub data Booking { currency: CurrencyCode, flights: List<Flight>, passengers: List<Passenger> }
+
+// Every amount is in the smallest unit of `currency`.
+pub data Breakdown {
+  currency: CurrencyCode,
+  decimals: Decimals,
+  stops: List<Stop>,      // The stop after each flight but the last.
+  tickets: List<Ticket>,  // One for each passenger, in the booking's order.
+  total: Amount,
+}
+
+// Passengers are numbered from 1.
+pub type BookingError = no_passengers | wrong_fare_count(passenger: Int)
+
+pub BookingError is Shown {
+  fn text(self) -> Text {
+    match self {
+      :no_passengers => "the booking has no passengers"
+      :wrong_fare_count(passenger) => "passenger {passenger} needs one fare for each flight"
+    }
+  }
+}
+
+fn check_passengers(booking: Booking) {
+  if booking.passengers.is_empty() { fail BookingError.no_passengers }
+  for at, passenger in booking.passengers {
+    if passenger.fares.size != booking.flights.size { fail BookingError.wrong_fare_count(at + 1) }
+  }
+}
+
+// Fails with an ItineraryError, a BookingError or a CostError. It never gives part of a price.
+pub fn price(tariff: Tariff, booking: Booking) -> Breakdown {
+  // Each stop is classified by the time that really passes.
+  claim if succeeds {
+    result.stops.size == booking.flights.size - 1 and every at, stop in result.stops {
+      itinerary.is_stop_between(
+        stop,
+        booking.flights[at],
+        booking.flights[at + 1],
+        tariff.tables.airports,
+        tariff.tables.connection_limits,
+      )
+    }
+  }
+
+  // Each passenger's fares and listed charges add up to their total, and those to the booking's.
+  claim if succeeds {
+    result.tickets.size == booking.passengers.size
+      and result.total == result.tickets.sum(ticket => ticket.total)
+      and every at, ticket in result.tickets { ticket.adds_up(booking.passengers[at]) }
+  }
+
+  decimals = tariff.currency(booking.currency).decimals
+  legs = itinerary.legs_of(booking.flights, tariff.tables.airports, tariff.tables.connection_limits)
+  check_passengers(booking)
+
+  var priced = List<Ticket>()
+  for passenger in booking.passengers {
+    priced.push(tickets.price_ticket(tariff, booking.currency, legs, passenger))
+  }
+
+  stops = legs[1..].map(leg => leg.stop_before else panic("a stop comes before each later leg"))
+  total = tickets.total_of(priced.map(ticket => ticket.total))
+  Breakdown { currency: booking.currency, decimals, stops, tickets: priced, total }
+}
