@@ -1,14 +1,20 @@
-// A tax or a fee, and the rules for which flights it applies to.
+// A tax or a fee, and the rules for which flights and passengers it applies to.
+import time
 import ./itinerary { Leg }
 import ./money { Money, Percent }
+import ./passengers { Passenger }
 import ./places { Area }
 
 pub data Charge {
   name: Text,
   on: Event,
   connections: ConnectionRule = :charged,
+  exempt_under_age: Age? = none,
+  exempt_categories: List<Text> = [],
   rates: List<Rate>,  // The first one that covers a flight sets the price.
 }
+
+pub type Age = Int where it >= 0
 
 // The end of the flight whose stop decides whether the passenger is connecting.
 pub type Event = departure | arrival
@@ -58,4 +64,12 @@ pub fn Charge.price_on(self, leg: Leg) -> Price? {
   if not @fits_stop(leg) { return none }
   rate = try @rates.first_where(each_rate => each_rate.covers(leg))
   rate.price
+}
+
+// Whether this passenger is let off the charge, on a journey that starts on `start`.
+pub fn Charge.exempts(self, passenger: Passenger, start: time.Date) -> Bool {
+  claim if @exempt_under_age is some(age) and passenger.is_under(age, start) { result }
+
+  is_child = @exempt_under_age is some(age) and passenger.age_on(start) < age
+  is_child or passenger.categories.any(category => @exempt_categories.has(category))
 }

@@ -1,4 +1,5 @@
 // Values that the tests of several modules share.
+import time
 import ./charges { Charge, Price }
 import ./itinerary { ConnectionLimits, Flight }
 import ./local_time { LocalTime }
@@ -17,6 +18,10 @@ pub const airports: Airports = Map.of_pairs([
 ])
 
 pub const limits = ConnectionLimits { domestic_minutes: 240, international_minutes: 1440 }
+
+pub fn day(text: Str) -> time.Date {
+  time.Date.parse(text) else panic("the test's date is malformed")
+}
 
 // Reads a time in 2027, such as "03-01T09:30:00Z".
 pub fn local(text: Str) -> LocalTime {

@@ -3,7 +3,7 @@ import ./itinerary { Flight, Stop }
 import ./money { Amount, CurrencyCode, Decimals }
 import ./passengers { Passenger }
 import ./tariff { Tariff }
-import ./tickets { Ticket }
+import ./tickets { Journey, Ticket }
 
 pub data Booking { currency: CurrencyCode, flights: List<Flight>, passengers: List<Passenger> }
 
@@ -17,21 +17,28 @@ pub data Breakdown {
 }
 
 // Passengers are numbered from 1.
-pub type BookingError = no_passengers | wrong_fare_count(passenger: Int)
+pub type BookingError =
+  | no_passengers
+  | wrong_fare_count(passenger: Int)
+  | not_born_yet(passenger: Int)
 
 pub BookingError is Shown {
   fn text(self) -> Text {
     match self {
       :no_passengers => "the booking has no passengers"
       :wrong_fare_count(passenger) => "passenger {passenger} needs one fare for each flight"
+      :not_born_yet(passenger) => "passenger {passenger} is born after the journey starts"
     }
   }
 }
 
-fn check_passengers(booking: Booking) {
-  if booking.passengers.is_empty() { fail BookingError.no_passengers }
-  for at, passenger in booking.passengers {
-    if passenger.fares.size != booking.flights.size { fail BookingError.wrong_fare_count(at + 1) }
+fn check_passengers(passengers: [Passenger], journey: Journey) {
+  if passengers.is_empty() { fail BookingError.no_passengers }
+  for at, passenger in passengers {
+    if passenger.fares.size != journey.legs.size { fail BookingError.wrong_fare_count(at + 1) }
+
+    // A mistyped year would otherwise earn every child's exemption.
+    if passenger.born > journey.start { fail BookingError.not_born_yet(at + 1) }
   }
 }
 
@@ -57,16 +64,27 @@ pub fn price(tariff: Tariff, booking: Booking) -> Breakdown {
       and every at, ticket in result.tickets { ticket.adds_up(booking.passengers[at]) }
   }
 
+  // A child never pays a charge that exempts children of their age.
+  claim if succeeds {
+    every at, ticket in result.tickets {
+      every flight in ticket.flights {
+        flight.spares_child(tariff, booking.passengers[at], booking.flights[0].departs.date())
+      }
+    }
+  }
+
   decimals = tariff.currency(booking.currency).decimals
   legs = itinerary.legs_of(booking.flights, tariff.tables.airports, tariff.tables.connection_limits)
-  check_passengers(booking)
+  journey = Journey { currency: booking.currency, start: booking.flights[0].departs.date(), legs }
+  check_passengers(booking.passengers, journey)
 
   var priced = List<Ticket>()
   for passenger in booking.passengers {
-    priced.push(tickets.price_ticket(tariff, booking.currency, legs, passenger))
+    priced.push(tickets.price_ticket(tariff, journey, passenger))
   }
 
-  stops = legs[1..].map(leg => leg.stop_before else panic("a stop comes before each later leg"))
+  stops =
+    journey.legs[1..].map(leg => leg.stop_before else panic("a stop comes before each later leg"))
   total = tickets.total_of(priced.map(ticket => ticket.total))
   Breakdown { currency: booking.currency, decimals, stops, tickets: priced, total }
 }

@@ -1,5 +1,5 @@
 import ./charges { Charge, Rate }
-import ./helpers { fixed, flight, tables_with }
+import ./helpers { day, fixed, flight, tables_with }
 import ./tickets { FlightPrice }
 
 // A connection in London, a stopover in New York, and a flight home.
@@ -11,7 +11,9 @@ fn journey() -> List<Flight> {
   ]
 }
 
-fn adult() -> Passenger { Passenger { name: "Ann", fares: [5000, 30_000, 25_010] } }
+fn adult() -> Passenger {
+  Passenger { name: "Ann", born: day("1990-05-17"), fares: [5000, 30_000, 25_010] }
+}
 
 fn priced(charges: [(Text, Charge)], passengers: [Passenger]) -> Breakdown {
   price(Tariff(tables_with(charges)), Booking { currency: "USD", flights: journey(), passengers })
@@ -85,4 +87,33 @@ test "a total that's too large is refused, for a flight, a ticket or the booking
     [Passenger { ..richest, fares: [Int.max_value(), 0, 1] }],
   ) fails tariff.CostError.too_large
   expect priced([], [richest, adult()]) fails tariff.CostError.too_large
+}
+
+fn born_on(date: Str) -> Passenger { Passenger { ..adult(), born: day(date) } }
+
+test "a child is exempt for the whole journey, by their age when it starts" {
+  duty = Charge { ..fee_of(100), exempt_under_age: 16 }
+  expect paid(duty, born_on("2011-03-02")) == [none, none, none]
+  expect paid(duty, born_on("2011-03-01")) == [100, 100, 100]
+  expect paid(fee_of(100), born_on("2027-03-01")) == [100, 100, 100]
+}
+
+test "a child's age goes by the local date, and not the date in UTC" {
+  tariff = Tariff(tables_with([("XX", Charge { ..fee_of(100), exempt_under_age: 2 })]))
+  passengers = [Passenger { name: "Kit", born: day("2025-03-02"), fares: [0] }]
+  evening_before = flight("LAX", "03-01T22:00:00-08:00", "JFK", "03-02T06:00:00-05:00")
+  birthday = flight("NRT", "03-02T00:30:00+09:00", "LAX", "03-01T17:30:00-08:00")
+  expect price(tariff, Booking { currency: "USD", flights: [evening_before], passengers }).total
+    == 0
+  expect price(tariff, Booking { currency: "USD", flights: [birthday], passengers }).total == 100
+}
+
+test "a category exempts only the passengers who are in it" {
+  duty = Charge { ..fee_of(100), exempt_categories: ["crew", "diplomat"] }
+  expect paid(duty, Passenger { ..adult(), categories: ["student", "crew"] }) == [none, none, none]
+  expect paid(duty, Passenger { ..adult(), categories: ["student"] }) == [100, 100, 100]
+}
+
+test "a passenger has to be born by the first flight" {
+  expect priced([], [born_on("2027-03-02")]) fails BookingError.not_born_yet(1)
 }
