@@ -11,10 +11,12 @@ pub data Charge {
   connections: ConnectionRule = :charged,
   exempt_under_age: Age? = none,
   exempt_categories: List<Text> = [],
-  rates: List<Rate>,  // The first one that covers a flight sets the price.
+  max_per_journey: Times? = none,  // For each passenger. The earliest flights pay.
+  rates: List<Rate>,               // The first one that covers a flight sets the price.
 }
 
 pub type Age = Int where it >= 0
+pub type Times = Int where it >= 0
 
 // The end of the flight whose stop decides whether the passenger is connecting.
 pub type Event = departure | arrival
@@ -72,4 +74,9 @@ pub fn Charge.exempts(self, passenger: Passenger, start: time.Date) -> Bool {
 
   is_child = @exempt_under_age is some(age) and passenger.age_on(start) < age
   is_child or passenger.categories.any(category => @exempt_categories.has(category))
+}
+
+// Whether a passenger who has paid the charge this often on a journey has reached its limit.
+pub fn Charge.is_used_up(self, times_paid: Int) -> Bool {
+  @max_per_journey is some(limit) and times_paid >= limit
 }

@@ -64,6 +64,11 @@ pub fn price(tariff: Tariff, booking: Booking) -> Breakdown {
       and every at, ticket in result.tickets { ticket.adds_up(booking.passengers[at]) }
   }
 
+  // No ticket lists a charge more often than its limit allows.
+  claim if succeeds {
+    every ticket in result.tickets { tickets.keeps_limits(ticket.flights, tariff) }
+  }
+
   // A child never pays a charge that exempts children of their age.
   claim if succeeds {
     every at, ticket in result.tickets {

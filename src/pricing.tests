@@ -117,3 +117,26 @@ test "a category exempts only the passengers who are in it" {
 test "a passenger has to be born by the first flight" {
   expect priced([], [born_on("2027-03-02")]) fails BookingError.not_born_yet(1)
 }
+
+test "a limited charge falls on the earliest flights, and a stopover doesn't renew it" {
+  expect paid(Charge { ..fee_of(100), max_per_journey: 0 }, adult()) == [none, none, none]
+  expect paid(Charge { ..fee_of(100), max_per_journey: 2 }, adult()) == [100, 100, none]
+  expect paid(Charge { ..fee_of(100), max_per_journey: 3 }, adult()) == [100, 100, 100]
+}
+
+test "a limit covers all of a charge's rates, and a flight that pays nothing doesn't use it" {
+  rates = [
+    Rate { from: ["EDI"], price: fixed(0, "USD") },
+    Rate { from: ["LHR"], price: fixed(300, "USD") },
+    Rate { from: ["JFK"], price: fixed(450, "USD") },
+  ]
+  expect paid(Charge { ..fee_of(0), rates, max_per_journey: 1 }, adult()) == [none, 300, none]
+}
+
+test "each passenger and each charge has a limit of its own" {
+  charges: List<(Text, Charge)> = [
+    ("AA", Charge { ..fee_of(100), max_per_journey: 1 }),
+    ("BB", Charge { ..fee_of(7), max_per_journey: 2 }),
+  ]
+  expect priced(charges, [adult(), adult()]).tickets.map(ticket => ticket.total) == [60_124, 60_124]
+}

@@ -26,6 +26,17 @@ pub spec fn Ticket.adds_up(self, passenger: Passenger) -> Bool {
     and @total == @flights.sum(flight => flight.total)
 }
 
+pub spec fn times_listed(flights: [FlightPrice], code: Text) -> Int {
+  flights.count(flight => flight.charges.has(code))
+}
+
+// Whether no charge appears on these flights more often than its limit allows.
+pub spec fn keeps_limits(flights: [FlightPrice], tariff: Tariff) -> Bool {
+  every code, charge in tariff.tables.charges {
+    if charge.max_per_journey is some(limit) { times_listed(flights, code) <= limit }
+  }
+}
+
 // Whether the flight is free of every charge that exempts a child of this passenger's age.
 pub spec fn FlightPrice.spares_child(
   self,
@@ -51,7 +62,14 @@ pub fn total_of(amounts: [Amount]) -> Amount {
   total
 }
 
-fn price_flight(tariff: Tariff, journey: Journey, passenger: Passenger, at: Size) -> FlightPrice {
+// `times_paid` says how many of the passenger's earlier flights list each charge.
+fn price_flight(
+  tariff: Tariff,
+  journey: Journey,
+  passenger: Passenger,
+  at: Size,
+  times_paid: Map<Text, Int>,
+) -> FlightPrice {
   require at < journey.legs.size, at < passenger.fares.size
   claim if succeeds {
     result.fare == passenger.fares[at]
@@ -59,6 +77,11 @@ fn price_flight(tariff: Tariff, journey: Journey, passenger: Passenger, at: Size
   }
 
   claim if succeeds { result.spares_child(tariff, passenger, journey.start) }
+  claim if succeeds {
+    every code, charge in tariff.tables.charges {
+      if result.charges.has(code) { not charge.is_used_up(times_paid.get(code) else 0) }
+    }
+  }
 
   leg = journey.legs[at]
   fare = passenger.fares[at]
@@ -66,6 +89,7 @@ fn price_flight(tariff: Tariff, journey: Journey, passenger: Passenger, at: Size
   for code, charge in tariff.tables.charges {
     price = charge.price_on(leg) else continue
     if charge.exempts(passenger, journey.start) { continue }
+    if charge.is_used_up(times_paid.get(code) else 0) { continue }
     amount = tariff.cost(price, fare, journey.currency)
     if amount > 0 { charges[code] = amount }
   }
@@ -74,15 +98,32 @@ fn price_flight(tariff: Tariff, journey: Journey, passenger: Passenger, at: Size
   FlightPrice { from: leg.from.airport, to: leg.to.airport, fare, charges, total }
 }
 
+fn count_charges(edit times_paid: Map<Text, Int>, flight: FlightPrice) {
+  claim every code: Text {
+    (times_paid.get(code) else 0)
+      == ((old times_paid).get(code) else 0) + if flight.charges.has(code) { 1 } else { 0 }
+  }
+
+  for code, _ in flight.charges { times_paid.get_or_insert(code, 0) += 1 }
+}
+
 pub fn price_ticket(tariff: Tariff, journey: Journey, passenger: Passenger) -> Ticket {
   require passenger.fares.size == journey.legs.size
   claim if succeeds { result.adds_up(passenger) }
+  claim if succeeds { keeps_limits(result.flights, tariff) }
   claim if succeeds {
     every flight in result.flights { flight.spares_child(tariff, passenger, journey.start) }
   }
 
-  var flights = List<FlightPrice>()
-  for at in 0..journey.legs.size { flights.push(price_flight(tariff, journey, passenger, at)) }
+  var flights = List<FlightPrice>(), times_paid = Map<Text, Int>()
+  for at in 0..journey.legs.size {
+    invariant every code: Text { (times_paid.get(code) else 0) == times_listed(flights, code) }
+    invariant keeps_limits(flights, tariff)
+
+    flight = price_flight(tariff, journey, passenger, at, times_paid)
+    count_charges(edit times_paid, flight)
+    flights.push(flight)
+  }
 
   total = total_of(flights.map(flight => flight.total))
   Ticket { passenger: passenger.name, flights, total }
