@@ -1,5 +1,6 @@
 // Prices one passenger's journey.
 import time
+import ./charges { Charge }
 import ./itinerary { Leg }
 import ./money { Amount, CurrencyCode }
 import ./passengers { Passenger }
@@ -51,6 +52,46 @@ pub spec fn FlightPrice.spares_child(
   }
 }
 
+// Whether `listed` is right for one charge on a flight: its cost if it's due, and otherwise none.
+spec fn is_right_amount(
+  listed: Amount?,
+  charge: Charge,
+  times_paid: Int,
+  tariff: Tariff,
+  journey: Journey,
+  passenger: Passenger,
+  at: Int,
+) -> Bool {
+  price = charge.price_on(journey.legs[at]) else return listed is none
+  if charge.exempts(passenger, journey.start) { return listed is none }
+  if charge.max_per_journey is some(limit) and times_paid >= limit { return listed is none }
+  listed != 0 and tariff.is_cost(listed else 0, price, passenger.fares[at], journey.currency)
+}
+
+// Whether each flight lists all of the charges that are due on it, at their cost, and no others.
+spec fn lists_what_is_due(
+  flights: [FlightPrice],
+  tariff: Tariff,
+  journey: Journey,
+  passenger: Passenger,
+) -> Bool {
+  every at, flight in flights {
+    (every code, _ in flight.charges { tariff.tables.charges.has(code) })
+      and every code, charge in tariff.tables.charges {
+        times_paid = times_listed(flights[..at], code)
+        is_right_amount(
+          flight.charges.get(code),
+          charge,
+          times_paid,
+          tariff,
+          journey,
+          passenger,
+          at,
+        )
+      }
+  }
+}
+
 pub fn total_of(amounts: [Amount]) -> Amount {
   claim if succeeds { result == amounts.sum() }
 
@@ -78,8 +119,13 @@ fn price_flight(
 
   claim if succeeds { result.spares_child(tariff, passenger, journey.start) }
   claim if succeeds {
+    every code, _ in result.charges { tariff.tables.charges.has(code) }
+  }
+
+  claim if succeeds {
     every code, charge in tariff.tables.charges {
-      if result.charges.has(code) { not charge.is_used_up(times_paid.get(code) else 0) }
+      times = times_paid.get(code) else 0
+      is_right_amount(result.charges.get(code), charge, times, tariff, journey, passenger, at)
     }
   }
 
@@ -110,6 +156,10 @@ fn count_charges(edit times_paid: Map<Text, Int>, flight: FlightPrice) {
 pub fn price_ticket(tariff: Tariff, journey: Journey, passenger: Passenger) -> Ticket {
   require passenger.fares.size == journey.legs.size
   claim if succeeds { result.adds_up(passenger) }
+  claim if succeeds {
+    lists_what_is_due(result.flights, tariff, journey, passenger)
+  }
+
   claim if succeeds { keeps_limits(result.flights, tariff) }
   claim if succeeds {
     every flight in result.flights { flight.spares_child(tariff, passenger, journey.start) }
@@ -118,6 +168,7 @@ pub fn price_ticket(tariff: Tariff, journey: Journey, passenger: Passenger) -> T
   var flights = List<FlightPrice>(), times_paid = Map<Text, Int>()
   for at in 0..journey.legs.size {
     invariant every code: Text { (times_paid.get(code) else 0) == times_listed(flights, code) }
+    invariant flights.size == at and lists_what_is_due(flights, tariff, journey, passenger)
     invariant keeps_limits(flights, tariff)
 
     flight = price_flight(tariff, journey, passenger, at, times_paid)
