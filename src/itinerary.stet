@@ -1,4 +1,6 @@
 // Checks a journey's flights, and classifies the stops between them.
+import json { Json }
+import time
 import ./local_time { LocalTime }
 import ./places { AirportCode, Airports, Place }
 
@@ -13,7 +15,9 @@ pub data ConnectionLimits {
 }
 
 pub type StopKind = connection | stopover
-pub data Stop { kind: StopKind, wait: Duration }
+pub data Stop { kind: StopKind, wait: time.Seconds }
+
+Stop is Json { wait as "wait_seconds" }
 
 // A flight, with all that the charges need to know about it. The journey's first leg has no stop
 // before it, and its last has none after it.

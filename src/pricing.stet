@@ -1,4 +1,5 @@
 // The library's entry point, which prices a whole booking.
+import json { Json }
 import ./itinerary { Flight, Stop }
 import ./money { Amount, CurrencyCode, Decimals }
 import ./passengers { Passenger }
@@ -15,6 +16,9 @@ pub data Breakdown {
   tickets: List<Ticket>,  // One for each passenger, in the booking's order.
   total: Amount,
 }
+
+Booking is Json
+Breakdown is Json
 
 // Passengers are numbered from 1.
 pub type BookingError =

@@ -1,4 +1,5 @@
 // A booking site's tables, and what their prices come to in a ticket's currency.
+import json { Json }
 import ./charges { Charge, Price, Rate }
 import ./itinerary { ConnectionLimits }
 import ./money { Amount, Currency, CurrencyCode, ExchangeRate, Money }
@@ -14,6 +15,8 @@ pub data Tables {
 
   charges: Map<Text, Charge>,  // By their codes, in the order in which a ticket lists them.
 }
+
+Tables is Json
 
 // Tables that have been checked. Make one, and price any number of bookings with it.
 pub type Tariff { pub readonly tables: Tables }
