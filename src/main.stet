@@ -5,12 +5,14 @@ import io
 import json
 import system
 import ./pricing { Booking, Breakdown }
+import ./receipt
 import ./tariff { Tables, Tariff }
 
 // Adds taxes and airport fees to a booking.
 data Options {
   tables: cli.File,         // the site's airports, currencies and charges, as JSON
   booking: cli.FileOrDash,  // the flights and passengers, as JSON, or - for standard input
+  receipt: Bool,            // print a receipt for people to read, and not JSON
 }
 
 Options is cli.Cli { tables as "TABLES", booking as "BOOKING" }
@@ -42,7 +44,8 @@ fn to_json(breakdown: Breakdown) -> Text {
 fn run(options: Options) {
   tariff = read_tariff(read_input(options.tables.path()))
   breakdown = price_booking(tariff, read_input(options.booking.path()))
-  io.with_stdout(printer => printer(to_json(breakdown))) catch e {
+  output = if options.receipt { receipt.format(breakdown, tariff) } else { to_json(breakdown) }
+  io.with_stdout(printer => printer(output)) catch e {
     fail Failure.write_failed("the output is incomplete: {e.text()}")
   }
 }

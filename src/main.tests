@@ -31,6 +31,46 @@ test "the example's breakdown is printed as JSON" with scenarios {
   })
 }
 
+test "the example's breakdown is printed as a receipt" with scenarios {
+  with_tool(() => {
+    expected = """
+      Ann
+        ORD to JFK, base fare      129.00
+          US Transportation tax      9.68
+          XF Facility charge         4.50
+        (connection of 2h 50m)
+        JFK to LHR, base fare      410.00
+        (stopover of 172h 30m)
+        LHR to ORD, base fare      485.00
+          GB Air passenger duty    114.58
+          YC Customs fee             7.20
+        Ticket total             1,159.96
+
+      Kit
+        ORD to JFK, base fare       96.75
+          US Transportation tax      7.26
+          XF Facility charge         4.50
+        (connection of 2h 50m)
+        JFK to LHR, base fare      307.50
+        (stopover of 172h 30m)
+        LHR to ORD, base fare      363.75
+          YC Customs fee             7.20
+        Ticket total               786.96
+
+      Total in USD               1,946.92
+      """
+    expect run_command("--receipt tables booking") == CommandResult { stdout: expected + "\n" }
+  })
+}
+
+test "a name can't add lines or escapes to a receipt" with scenarios {
+  with_tool(() => {
+    booking = example_booking.replace("Ann", `A\u001b[2J\nB`)
+    printed = run_command("--receipt tables -", input: booking)
+    expect printed.stdout.lines()[0] == "A\u{fffd}[2J\u{fffd}B"
+  })
+}
+
 fn expect_refusal(printed: CommandResult, message: Str) {
   expect printed == CommandResult { exit_code: 1, stderr: "ticket-tax: {message}\n" }
 }
