@@ -1,0 +1,195 @@
+// Compares `price` with a plain model, on generated bookings. The model shares no logic with the
+// library: it takes one charge at a time, and knows each wait and age without any clock or
+// calendar.
+import time
+import ./charges { Charge, ConnectionRule, Event, Price, Rate, Route }
+import ./helpers { day, fixed, local, tables_with }
+import ./itinerary { Flight }
+import ./local_time { LocalTime }
+import ./money
+import ./passengers { Passenger }
+import ./places { Area }
+import ./pricing { Booking }
+import ./tariff { Tariff }
+
+table Airport | code: Str | country: Str {
+  heathrow    | "LHR"     | "GB"
+  edinburgh   | "EDI"     | "GB"
+  new_york    | "JFK"     | "US"
+  chicago     | "ORD"     | "US"
+}
+
+table Wait        | minutes: Int {
+  no_time         | 0
+  four_hours      | 240
+  over_four_hours | 241
+  one_day         | 1440
+  over_one_day    | 1441
+}
+
+// The journey starts on March 1, 2027.
+table Age      | born: Str    | years: Int {
+  infant       | "2025-03-02" | 1
+  just_two     | "2025-03-01" | 2
+  fifteen      | "2011-03-02" | 15
+  just_sixteen | "2011-03-01" | 16
+}
+
+type Small = Int where 0 <= it <= 3
+type Cents = Int where 0 <= it <= 100_000
+type Region = airport(Airport) | country_of(Airport)
+type SamplePrice = dollars(Cents) | pounds(Cents) | per_mille(Small)
+
+data Hop { from: Airport, to: Airport, wait_before: Wait, offsets: (time.Offset, time.Offset) }
+data Traveler { age: Age, is_crew: Bool, first_fare: Cents }
+data SampleRate { from: Region?, to: Region?, route: Route?, price: SamplePrice }
+
+data SampleCharge {
+  on: Event,
+  connections: ConnectionRule,
+  exempt_under: Age?,
+  exempts_crew: Bool,
+  limit: Small?,
+  rates: List<SampleRate>,
+}
+
+fn Traveler.fare(self, at: Int) -> Int { @first_fare + 1001 * at }
+
+// Whether the stop before the flight `at` is a connection. There's none at either end.
+fn is_connection(hops: [Hop], at: Int) -> Bool {
+  if at == 0 or at == hops.size { return false }
+  airports = [hops[at - 1].from, hops[at - 1].to, hops[at].from, hops[at].to]
+  countries = Set.of(airports.map(airport => airport.code is "LHR" | "EDI"))
+  hops[at].wait_before.minutes <= if countries.size == 1 { 240 } else { 1440 }
+}
+
+fn is_within(airport: Airport, region: Region?) -> Bool {
+  match region {
+    none => true
+    some(:airport(other)) => airport == other
+    some(:country_of(other)) => airport.country == other.country
+  }
+}
+
+// The cents that one flight would pay, before any exemption or limit.
+fn full_cost(charge: SampleCharge, hop: Hop, fare: Int) -> Int {
+  for rate in charge.rates {
+    is_domestic = hop.from.country == hop.to.country
+    if rate.route == :domestic and not is_domestic { continue }
+    if rate.route == :international and is_domestic { continue }
+    if not is_within(hop.from, rate.from) or not is_within(hop.to, rate.to) { continue }
+    return match rate.price {
+      :dollars(cents) => cents
+      :pounds(pence) => (pence * 125 + 50) / 100
+      :per_mille(parts) => (fare * parts + 500) / 1000
+    }
+  }
+
+  0
+}
+
+// The cents that a passenger pays of one charge, on each flight.
+fn modeled_costs(charge: SampleCharge, hops: [Hop], traveler: Traveler) -> List<Int> {
+  var costs = List.filled(hops.size, 0)
+  if charge.exempts_crew and traveler.is_crew { return costs }
+  if charge.exempt_under is some(age) and traveler.age.years < age.years { return costs }
+  for at, hop in hops {
+    connects = is_connection(hops, if charge.on is :departure { at } else { at + 1 })
+    if charge.connections == (if connects { :exempt } else { :only }) { continue }
+    if charge.limit == costs.count(cost => cost > 0) { break }
+    costs[at] = full_cost(charge, hop, traveler.fare(at))
+  }
+
+  costs
+}
+
+// Each flight takes two hours. The clocks are set at random, apart from the first.
+fn flights_of(hops: [Hop]) -> List<Flight> {
+  var flights = List<Flight>(), now = local("03-01T12:00:00Z").instant
+  for at, hop in hops {
+    if at > 0 { now += 1m * hop.wait_before.minutes }
+    departs = written_and_read(now, if at == 0 { 0 } else { hop.offsets.0 })
+    now += 2h
+    arrives = written_and_read(now, hop.offsets.1)
+    flights.push(Flight { from: hop.from.code, to: hop.to.code, departs, arrives })
+  }
+
+  flights
+}
+
+fn written_and_read(instant: Moment, offset: time.Offset) -> LocalTime {
+  text = time.Timestamp.of(instant).format_with_offset(offset)
+  LocalTime.read(text) else panic("a time reads back")
+}
+
+fn area_of(region: Region?) -> Area? {
+  match try region {
+    :airport(airport) => [airport.code]
+    :country_of(airport) => [airport.country]
+  }
+}
+
+fn rate_of(sample: SampleRate) -> Rate {
+  price: Price = match sample.price {
+    :dollars(cents) => fixed(cents, "USD")
+    :pounds(pence) => fixed(pence, "GBP")
+    :per_mille(parts) => :percent(money.Percent.units(parts * 1000))
+  }
+
+  Rate { from: area_of(sample.from), to: area_of(sample.to), route: sample.route, price }
+}
+
+fn charge_of(sample: SampleCharge) -> Charge {
+  Charge {
+    name: "Fee",
+    on: sample.on,
+    connections: sample.connections,
+    exempt_under_age: sample.exempt_under?.years,
+    exempt_categories: if sample.exempts_crew { ["crew"] } else { [] },
+    max_per_journey: sample.limit,
+    rates: sample.rates.map(rate => rate_of(rate)),
+  }
+}
+
+fn passenger_of(traveler: Traveler, flight_count: Size) -> Passenger {
+  Passenger {
+    name: traveler.age.name,
+    born: day(traveler.age.born),
+    categories: if traveler.is_crew { ["crew"] } else { [] },
+    fares: List.filled_by(flight_count, at => traveler.fare(at)),
+  }
+}
+
+type Hops = List<Hop> where 1 <= it.size <= 8
+type Travelers = List<Traveler> where 1 <= it.size <= 3
+
+test "a breakdown matches a plain model" (
+  hops: Hops,
+  travelers: Travelers,
+  samples: List<SampleCharge>,
+) {
+  tables = tables_with(List.filled_by(samples.size, at => ("C{at}", charge_of(samples[at]))))
+  passengers = travelers.map(traveler => passenger_of(traveler, hops.size))
+  booking = Booking { currency: "USD", flights: flights_of(hops), passengers }
+  breakdown = pricing.price(Tariff(tables), booking)
+
+  expect breakdown.stops.map(stop => stop.kind is :connection)
+    == List.filled_by(hops.size - 1, at => is_connection(hops, at + 1))
+
+  var total = 0
+  for index, traveler in travelers {
+    ticket = breakdown.tickets[index]
+    expect ticket.passenger == traveler.age.name
+    costs = samples.map(sample => modeled_costs(sample, hops, traveler))
+    for at, hop in hops {
+      all_costs = List.filled_by(costs.size, number => ("C{number}", costs[number][at]))
+      flight = ticket.flights[at]
+      expect flight.from == hop.from.code and flight.to == hop.to.code
+      expect flight.charges.map((code, cost) => (code, Int(cost)))
+        == all_costs.filter(((_, cost)) => cost > 0)
+      total += traveler.fare(at) + costs.sum(cost => cost[at])
+    }
+  }
+
+  expect breakdown.total == total
+}
