@@ -140,3 +140,13 @@ test "each passenger and each charge has a limit of its own" {
   ]
   expect priced(charges, [adult(), adult()]).tickets.map(ticket => ticket.total) == [60_124, 60_124]
 }
+
+test "a missing exchange rate stops a price only if the charge is due" {
+  tariff = Tariff(tables_with([("XX", Charge { ..fee_of(100), exempt_under_age: 16 })]))
+  in_pounds = Booking { currency: "GBP", flights: journey(), passengers: [born_on("2020-01-01")] }
+  expect price(tariff, in_pounds).total == 60_010
+  expect price(tariff, Booking { ..in_pounds, passengers: [adult()] }) fails :no_exchange_rate(
+    "USD",
+    "GBP",
+  )
+}
