@@ -16,3 +16,15 @@
 5. The price that I'm shown is the full price. No charge that's due is left out, and if one can't
    be worked out, I get no price at all.
 6. Each charge is rounded once, the way its ticket's currency says, and by less than one step.
+
+## Other rules
+- Flights have to be listed in the order they're flown. Each has to arrive after it departs, and
+  can't depart before the one before it arrives. A wait of no time at all is a connection.
+- A booking needs a flight and a passenger, and nobody may be born after its first day.
+- A birthday on February 29 comes on March 1 in other years.
+- A passenger's category that no charge names is ignored. Categories are matched exactly.
+- Fares are never rounded, and nor is a fixed charge that's already in the booking's currency.
+- A percentage is rounded for each flight and passenger, and not on the sum of the fares.
+- An exchange rate is needed only when a charge in that currency is due.
+- An amount or a total above 2^63 - 1 smallest units is refused.
+- A receipt rounds a wait up to a whole minute. The JSON has the exact wait.
