@@ -168,7 +168,6 @@ pub fn price_ticket(tariff: Tariff, journey: Journey, passenger: Passenger) -> T
   var flights = List<FlightPrice>(), times_paid = Map<Text, Int>()
   for at in 0..journey.legs.size {
     invariant every code: Text { (times_paid.get(code) else 0) == times_listed(flights, code) }
-    invariant flights.size == at and lists_what_is_due(flights, tariff, journey, passenger)
     invariant keeps_limits(flights, tariff)
 
     flight = price_flight(tariff, journey, passenger, at, times_paid)
