@@ -25,6 +25,7 @@
 - A passenger's category that no charge names is ignored. Categories are matched exactly.
 - Fares are never rounded, and nor is a fixed charge that's already in the booking's currency.
 - A percentage is rounded for each flight and passenger, and not on the sum of the fares.
-- An exchange rate is needed only when a charge in that currency is due.
+- An exchange rate is needed only when a charge in that currency is due. A fixed price of 0 is never
+  due. Any other needs its rate, even if it would round to nothing.
 - An amount or a total above 2^63 - 1 smallest units is refused.
 - A receipt rounds a wait up to a whole minute. The JSON has the exact wait.

@@ -139,6 +139,14 @@ test "tables with a mistake get a message and no price" with scenarios {
   })
 }
 
+test "an exception of 0 in another currency needs no exchange rate" {
+  var tables = json.decode_strict<Tables>(example_tables.replace("9000", "0"))
+  tables.exchange_rates = Map()
+  breakdown = price_booking(Tariff(tables), example_booking)
+  expect breakdown.tickets[0].flights[2].charges == Map.of_pairs([("YC", 720)])
+  expect breakdown.total == 194_692 - 11_458
+}
+
 test "a missing file or operand exits with 2" with scenarios {
   with_tool(() => {
     expect run_command("x booking")

@@ -91,7 +91,7 @@ pub spec fn Tariff.is_cost(self, amount: Int, price: Price, fare: Int, to: Curre
   currency = @tables.currencies.get(to) else return false
   match price {
     :percent(percent) => money.is_rounded(amount, fare * percent.units, 100 * 10_000, currency)
-    :fixed(fixed) if fixed.currency == to => amount == fixed.amount
+    :fixed(fixed) if fixed.currency == to or fixed.amount == 0 => amount == fixed.amount
     :fixed(fixed) => {
       from = @tables.currencies.get(fixed.currency) else return false
       rates = @tables.exchange_rates.get(fixed.currency) else return false
@@ -119,6 +119,7 @@ pub fn Tariff.cost(self, price: Price, fare: Amount, to: CurrencyCode) -> Amount
   match price {
     :percent(percent) => currency.percent_of(fare, percent) else fail CostError.too_large
     :fixed(fixed) if fixed.currency == to => fixed.amount
+    :fixed(fixed) if fixed.amount == 0 => 0  // That's so at any exchange rate, so none is needed.
     :fixed(fixed) => @convert(fixed, to)
   }
 }

@@ -30,3 +30,10 @@ test "a price that can't be worked out is refused" {
   expect tariff.cost(:percent(200), Int.max_value(), "USD") fails :too_large
   expect tariff.cost(fixed(Int.max_value(), "GBP"), 0, "USD") fails :too_large
 }
+
+test "a price of nothing needs no exchange rate, but the smallest other one does" {
+  tariff = Tariff(tables_with([]))
+  expect tariff.cost(fixed(0, "JPY"), 20_000, "GBP") == 0
+  expect tariff.cost(fixed(1, "JPY"), 20_000, "GBP") fails :no_exchange_rate("JPY", "GBP")
+  expect tariff.cost(fixed(0, "JPY"), 20_000, "EUR") fails :unknown_currency("EUR")
+}
