@@ -3,7 +3,7 @@ import time
 import ./itinerary { Leg }
 import ./money { Money, Percent }
 import ./passengers { Passenger }
-import ./places { Area }
+import ./places { Area, Place }
 
 pub data Charge {
   name: Text,
@@ -31,8 +31,52 @@ pub type Route = domestic | international
 // A percentage is taken of the flight's base fare, and never of other charges.
 pub type Price = fixed(Money) | percent(Percent)
 
+// The spec functions here restate README.md's rules for the claims. They mustn't call the code that
+// they judge, or one slip would change both.
+
 // Whether the charge's rule for connections lets it apply to this flight.
+pub spec fn Charge.is_allowed_at_stop(self, leg: Leg) -> Bool {
+  connects_before = leg.stop_before is some(before) and before.kind is :connection
+  connects_after = leg.stop_after is some(after) and after.kind is :connection
+  match (@connections, @on) {
+    (:charged, _) => true
+    (:exempt, :departure) => not connects_before
+    (:exempt, :arrival) => not connects_after
+    (:only, :departure) => connects_before
+    (:only, :arrival) => connects_after
+  }
+}
+
+pub spec fn is_place_allowed(place: Place, condition: Area?) -> Bool {
+  area = condition else return true
+  any code in area { code == place.airport or code == place.country }
+}
+
+// Whether the flight meets all of the rate's conditions.
+pub spec fn Rate.is_met_by(self, leg: Leg) -> Bool {
+  is_place_allowed(leg.from, @from) and is_place_allowed(leg.to, @to) and match @route {
+    none => true
+    some(:domestic) => leg.from.country == leg.to.country
+    some(:international) => leg.from.country != leg.to.country
+  }
+}
+
+// The price of the first rate that the flight meets, or none if the charge doesn't apply to it.
+pub spec fn Charge.applicable_price(self, leg: Leg) -> Price? {
+  if not @is_allowed_at_stop(leg) { return none }
+  first = try @rates.find_where(rate => rate.is_met_by(leg))
+  @rates[first].price
+}
+
+// Whether the passenger is too young for the charge on `start`, or in a category that it exempts.
+pub spec fn Charge.is_waived_for(self, passenger: Passenger, start: time.Date) -> Bool {
+  (@exempt_under_age is some(age) and passenger.is_under(age, start))
+    or any category in @exempt_categories { passenger.categories.has(category) }
+}
+
 pub fn Charge.fits_stop(self, leg: Leg) -> Bool {
+  claim result == @is_allowed_at_stop(leg)
+
   stop = match @on {
     :departure => leg.stop_before
     :arrival => leg.stop_after
@@ -47,6 +91,8 @@ pub fn Charge.fits_stop(self, leg: Leg) -> Bool {
 }
 
 pub fn Rate.covers(self, leg: Leg) -> Bool {
+  claim result == @is_met_by(leg)
+
   route: Route = if leg.from.country == leg.to.country { :domestic } else { :international }
   if @route is some(required) and required != route { return false }
   if @from is some(area) and not leg.from.is_in(area) { return false }
@@ -56,7 +102,7 @@ pub fn Rate.covers(self, leg: Leg) -> Bool {
 
 // Returns none if the charge doesn't apply to this flight.
 pub fn Charge.price_on(self, leg: Leg) -> Price? {
-  claim (result is not none) == (@fits_stop(leg) and @rates.any(rate => rate.covers(leg)))
+  claim result == @applicable_price(leg)
 
   // A passenger who's only changing planes doesn't pay a charge that exempts connections.
   claim if @connections is :exempt and result is not none {
@@ -70,7 +116,7 @@ pub fn Charge.price_on(self, leg: Leg) -> Price? {
 
 // Whether this passenger is let off the charge, on a journey that starts on `start`.
 pub fn Charge.exempts(self, passenger: Passenger, start: time.Date) -> Bool {
-  claim if @exempt_under_age is some(age) and passenger.is_under(age, start) { result }
+  claim result == @is_waived_for(passenger, start)
 
   is_child = @exempt_under_age is some(age) and passenger.age_on(start) < age
   is_child or passenger.categories.any(category => @exempt_categories.has(category))

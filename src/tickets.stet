@@ -62,8 +62,8 @@ spec fn is_right_amount(
   passenger: Passenger,
   at: Int,
 ) -> Bool {
-  price = charge.price_on(journey.legs[at]) else return listed is none
-  if charge.exempts(passenger, journey.start) { return listed is none }
+  price = charge.applicable_price(journey.legs[at]) else return listed is none
+  if charge.is_waived_for(passenger, journey.start) { return listed is none }
   if charge.max_per_journey is some(limit) and times_paid >= limit { return listed is none }
   listed != 0 and tariff.is_cost(listed else 0, price, passenger.fares[at], journey.currency)
 }
