@@ -41,9 +41,12 @@ pub ItineraryError is Shown {
   }
 }
 
-// Whether `stop` is right for the wait between two flights. No local clock is mentioned here.
-pub spec fn is_stop_between(
-  stop: Stop,
+// The microseconds that really pass between two flights. No local clock is mentioned here.
+pub spec fn elapsed_between(inbound: Flight, outbound: Flight) -> Int {
+  outbound.departs.instant.micros() - inbound.arrives.instant.micros()
+}
+
+pub spec fn is_connection(
   inbound: Flight,
   outbound: Flight,
   airports: Airports,
@@ -54,8 +57,61 @@ pub spec fn is_stop_between(
     and airports.get(outbound.from) == home
     and airports.get(outbound.to) == home
   minutes = if is_domestic { limits.domestic_minutes } else { limits.international_minutes }
-  elapsed = outbound.departs.instant.micros() - inbound.arrives.instant.micros()
-  stop.wait.micros() == elapsed and (stop.kind is :connection) == (elapsed <= minutes * 60_000_000)
+  elapsed_between(inbound, outbound) <= minutes * 60_000_000
+}
+
+// Whether `stop` is right for the wait between two flights.
+pub spec fn is_stop_between(
+  stop: Stop,
+  inbound: Flight,
+  outbound: Flight,
+  airports: Airports,
+  limits: ConnectionLimits,
+) -> Bool {
+  stop.wait.micros() == elapsed_between(inbound, outbound)
+    and (stop.kind is :connection) == is_connection(inbound, outbound, airports, limits)
+}
+
+// Whether there are flights, and one person could take them all in this order.
+pub spec fn is_in_order(flights: [Flight]) -> Bool {
+  flights.size > 0
+    and (every flight in flights { flight.departs.instant < flight.arrives.instant })
+    and every at in 1..flights.size { elapsed_between(flights[at - 1], flights[at]) >= 0 }
+}
+
+pub spec fn has_known_airports(flights: [Flight], airports: Airports) -> Bool {
+  every flight in flights { airports.has(flight.from) and airports.has(flight.to) }
+}
+
+// The stop before the flight `at`. There's none at either end of the journey.
+pub spec fn expected_stop(
+  flights: [Flight],
+  at: Int,
+  airports: Airports,
+  limits: ConnectionLimits,
+) -> Stop? {
+  if at <= 0 or at >= flights.size { return none }
+  connects = is_connection(flights[at - 1], flights[at], airports, limits)
+  Stop {
+    kind: if connects { :connection } else { :stopover },
+    wait: flights[at].departs.instant - flights[at - 1].arrives.instant,
+  }
+}
+
+// Each flight's own airports, the countries that the tables give them, and the stops on each side.
+pub spec fn expected_legs(
+  flights: [Flight],
+  airports: Airports,
+  limits: ConnectionLimits,
+) -> [Leg] {
+  require has_known_airports(flights, airports)
+
+  range_list(0, flights.size).map(at => Leg {
+    from: Place { airport: flights[at].from, country: airports[flights[at].from] },
+    to: Place { airport: flights[at].to, country: airports[flights[at].to] },
+    stop_before: expected_stop(flights, at, airports, limits),
+    stop_after: expected_stop(flights, at + 1, airports, limits),
+  })
 }
 
 fn stop_between(
@@ -80,6 +136,8 @@ fn locate(airport: AirportCode, airports: Airports) -> Place {
 }
 
 fn check_order(flights: [Flight]) {
+  claim succeeds == is_in_order(flights)
+
   if flights.is_empty() { fail ItineraryError.no_flights }
   for at, flight in flights {
     if flight.arrives.instant <= flight.departs.instant {
@@ -94,6 +152,8 @@ fn check_order(flights: [Flight]) {
 
 // Returns a leg for each flight. The flights have to be in the order in which they're flown.
 pub fn legs_of(flights: [Flight], airports: Airports, limits: ConnectionLimits) -> List<Leg> {
+  claim succeeds == (is_in_order(flights) and has_known_airports(flights, airports))
+  claim if succeeds { result == expected_legs(flights, airports, limits) }
   claim if succeeds { result.size == flights.size and flights.size > 0 }
   claim if succeeds {
     result[0].stop_before is none and result[result.size - 1].stop_after is none

@@ -77,7 +77,11 @@ pub fn price(tariff: Tariff, booking: Booking) -> Breakdown {
   claim if succeeds {
     every at, ticket in result.tickets {
       every flight in ticket.flights {
-        flight.spares_child(tariff, booking.passengers[at], booking.flights[0].departs.date())
+        flight.spares_child(
+          tariff,
+          booking.passengers[at],
+          booking.flights[0].departs.calendar_day(),
+        )
       }
     }
   }
