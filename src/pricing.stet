@@ -36,6 +36,20 @@ pub BookingError is Shown {
   }
 }
 
+// The journey that the claims judge a booking by, worked out from the booking and the tables alone.
+pub spec fn expected_journey(tariff: Tariff, booking: Booking) -> Journey {
+  require booking.flights.size > 0,
+    itinerary.has_known_airports(booking.flights, tariff.tables.airports)
+
+  Journey {
+    currency: booking.currency,
+    start: booking.flights[0].departs.calendar_day(),
+    legs: itinerary.expected_legs(
+      booking.flights, tariff.tables.airports, tariff.tables.connection_limits,
+    ),
+  }
+}
+
 fn check_passengers(passengers: [Passenger], journey: Journey) {
   if passengers.is_empty() { fail BookingError.no_passengers }
   for at, passenger in passengers {
@@ -84,6 +98,22 @@ pub fn price(tariff: Tariff, booking: Booking) -> Breakdown {
         )
       }
     }
+  }
+
+  // Each ticket is its passenger's own, and lists every charge that's due, at its cost, and no
+  // other.
+  claim if succeeds {
+    expected = expected_journey(tariff, booking)
+    every at, ticket in result.tickets {
+      ticket.is_made_out_to(booking.passengers[at], expected.legs)
+        and tickets.lists_what_is_due(ticket.flights, tariff, expected, booking.passengers[at])
+    }
+  }
+
+  // The breakdown says which unit its amounts are in.
+  claim if succeeds {
+    result.currency == booking.currency
+      and tariff.tables.currencies.get(booking.currency)?.decimals == result.decimals
   }
 
   decimals = tariff.currency(booking.currency).decimals

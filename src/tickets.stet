@@ -27,6 +27,13 @@ pub spec fn Ticket.adds_up(self, passenger: Passenger) -> Bool {
     and @total == @flights.sum(flight => flight.total)
 }
 
+// Whether the ticket names this passenger, and the airports of each leg.
+pub spec fn Ticket.is_made_out_to(self, passenger: Passenger, legs: [Leg]) -> Bool {
+  @passenger == passenger.name and @flights.size == legs.size and every at, flight in @flights {
+    flight.from == legs[at].from.airport and flight.to == legs[at].to.airport
+  }
+}
+
 pub spec fn times_listed(flights: [FlightPrice], code: Text) -> Int {
   flights.count(flight => flight.charges.has(code))
 }
@@ -53,7 +60,7 @@ pub spec fn FlightPrice.spares_child(
 }
 
 // Whether `listed` is right for one charge on a flight: its cost if it's due, and otherwise none.
-spec fn is_right_amount(
+pub spec fn is_right_amount(
   listed: Amount?,
   charge: Charge,
   times_paid: Int,
@@ -69,7 +76,7 @@ spec fn is_right_amount(
 }
 
 // Whether each flight lists all of the charges that are due on it, at their cost, and no others.
-spec fn lists_what_is_due(
+pub spec fn lists_what_is_due(
   flights: [FlightPrice],
   tariff: Tariff,
   journey: Journey,
@@ -117,6 +124,10 @@ fn price_flight(
       and result.total == result.fare + result.charges.values().sum()
   }
 
+  claim if succeeds {
+    result.from == journey.legs[at].from.airport and result.to == journey.legs[at].to.airport
+  }
+
   claim if succeeds { result.spares_child(tariff, passenger, journey.start) }
   claim if succeeds {
     every code, _ in result.charges { tariff.tables.charges.has(code) }
@@ -155,6 +166,7 @@ fn count_charges(edit times_paid: Map<Text, Int>, flight: FlightPrice) {
 
 pub fn price_ticket(tariff: Tariff, journey: Journey, passenger: Passenger) -> Ticket {
   require passenger.fares.size == journey.legs.size
+  claim if succeeds { result.is_made_out_to(passenger, journey.legs) }
   claim if succeeds { result.adds_up(passenger) }
   claim if succeeds {
     lists_what_is_due(result.flights, tariff, journey, passenger)
