@@ -35,10 +35,29 @@ pub spec fn is_rounded(amount: Int, numerator: Int, denominator: Int, currency: 
   }
 }
 
+// The one amount that `is_rounded` allows, however large it is.
+pub spec fn Currency.rounded(self, numerator: Int, denominator: Int) -> Int {
+  require numerator >= 0, denominator >= 1
+  claim result >= 0 and is_rounded(result, numerator, denominator, self)
+
+  step = @round_to * denominator
+  @round_to * match @rounding {
+    :half_up => (2 * numerator + step) / (2 * step)
+    :up => (numerator + step - 1) / step
+    :down => numerator / step
+  }
+}
+
+// Whether `result` is the exact amount, or else none because that's too large for an Amount.
+pub spec fn is_exact_if_it_fits(result: Amount?, exact: Int) -> Bool {
+  if result is some(amount) { amount == exact } else { exact > Int.max_value() }
+}
+
 // Returns none if the result is too large for an Amount.
 fn Currency.round(self, numerator: i128, denominator: Int) -> Amount? {
   require numerator >= 0, denominator >= 1
   claim if result is some(amount) { is_rounded(amount, numerator, denominator, self) }
+  claim is_exact_if_it_fits(result, @rounded(numerator, denominator))
 
   // Rounding never moves a charge by a whole step.
   claim if result is some(amount) {
@@ -58,28 +77,32 @@ fn Currency.round(self, numerator: i128, denominator: Int) -> Amount? {
   Amount.of(try rounded_steps.checked_mul(@round_to))
 }
 
+// A percentage has 4 places.
+pub spec fn Currency.rounded_percent(self, fare: Amount, percent: Percent) -> Int {
+  @rounded(fare * percent.units, 100 * 10_000)
+}
+
 // Returns none if the result is too large for an Amount.
 pub fn Currency.percent_of(self, fare: Amount, percent: Percent) -> Amount? {
-  claim if result is some(amount) { is_rounded(amount, fare * percent.units, 100 * 10_000, self) }
+  claim is_exact_if_it_fits(result, @rounded_percent(fare, percent))
 
   @round(i128(fare) * percent.units, 1_000_000)
 }
 
-// Whether `converted` is the rounded value in `to` of `amount` in `from`. A rate has 12 places.
-pub spec fn is_converted(
-  converted: Int,
-  amount: Int,
+// The rounded value in this currency of `amount` in `from`. A rate has 12 places.
+pub spec fn Currency.rounded_conversion(
+  self,
+  amount: Amount,
   from: Currency,
   rate: ExchangeRate,
-  to: Currency,
-) -> Bool {
-  is_rounded(converted, amount * rate.units, 10.pow(12 + from.decimals - to.decimals), to)
+) -> Int {
+  @rounded(amount * rate.units, 10.pow(12 + from.decimals - @decimals))
 }
 
 // Converts an amount of the currency `from` into this one. Returns none if the result is too large
 // for an Amount.
 pub fn Currency.convert(self, amount: Amount, from: Currency, rate: ExchangeRate) -> Amount? {
-  claim if result is some(converted) { is_converted(converted, amount, from, rate, self) }
+  claim is_exact_if_it_fits(result, @rounded_conversion(amount, from, rate))
 
   @round(i128(amount) * rate.units, 10.pow(12 + from.decimals - @decimals))
 }

@@ -86,17 +86,19 @@ pub fn Tariff.currency(self, code: CurrencyCode) -> Currency {
   @tables.currencies.get(code) else fail CostError.unknown_currency(code)
 }
 
-// Whether `amount` is what `price` comes to on a flight with this fare, in the currency `to`.
-pub spec fn Tariff.is_cost(self, amount: Int, price: Price, fare: Int, to: CurrencyCode) -> Bool {
-  currency = @tables.currencies.get(to) else return false
+// What `price` comes to on a flight with this fare, in the currency `to`, however large that is.
+// It's none if the tables lack a currency or an exchange rate that it depends on.
+pub spec fn Tariff.expected_cost(self, price: Price, fare: Amount, to: CurrencyCode) -> Int? {
+  claim (result else 0) >= 0
+
+  currency = try @tables.currencies.get(to)
   match price {
-    :percent(percent) => money.is_rounded(amount, fare * percent.units, 100 * 10_000, currency)
-    :fixed(fixed) if fixed.currency == to or fixed.amount == 0 => amount == fixed.amount
+    :percent(percent) => currency.rounded_percent(fare, percent)
+    :fixed(fixed) if fixed.currency == to or fixed.amount == 0 => fixed.amount
     :fixed(fixed) => {
-      from = @tables.currencies.get(fixed.currency) else return false
-      rates = @tables.exchange_rates.get(fixed.currency) else return false
-      rate = rates.get(to) else return false
-      money.is_converted(amount, fixed.amount, from, rate, currency)
+      from = try @tables.currencies.get(fixed.currency)
+      rates = try @tables.exchange_rates.get(fixed.currency)
+      currency.rounded_conversion(fixed.amount, from, try rates.get(to))
     }
   }
 }
@@ -113,7 +115,10 @@ fn Tariff.convert(self, fixed: Money, to: CurrencyCode) -> Amount {
 
 // Returns what `price` comes to on a flight with this fare. The fare and the result are in `to`.
 pub fn Tariff.cost(self, price: Price, fare: Amount, to: CurrencyCode) -> Amount {
-  claim if succeeds { @is_cost(result, price, fare, to) }
+  spec expected = @expected_cost(price, fare, to)
+
+  claim succeeds == (expected is some(amount) and amount <= Int.max_value())
+  claim if succeeds { expected == some(result) }
 
   currency = @currency(to)
   match price {

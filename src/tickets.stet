@@ -72,7 +72,8 @@ pub spec fn is_right_amount(
   price = charge.applicable_price(journey.legs[at]) else return listed is none
   if charge.is_waived_for(passenger, journey.start) { return listed is none }
   if charge.max_per_journey is some(limit) and times_paid >= limit { return listed is none }
-  listed != 0 and tariff.is_cost(listed else 0, price, passenger.fares[at], journey.currency)
+  listed != 0
+    and tariff.expected_cost(price, passenger.fares[at], journey.currency) == some(listed else 0)
 }
 
 // Whether each flight lists all of the charges that are due on it, at their cost, and no others.
