@@ -63,6 +63,7 @@ pub spec fn Rate.is_met_by(self, leg: Leg) -> Bool {
 
 // The price of the first rate that the flight meets, or none if the charge doesn't apply to it.
 pub spec fn Charge.applicable_price(self, leg: Leg) -> Price? {
+  opaque
   if not @is_allowed_at_stop(leg) { return none }
   first = try @rates.find_where(rate => rate.is_met_by(leg))
   @rates[first].price

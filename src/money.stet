@@ -96,7 +96,7 @@ pub spec fn Currency.rounded_conversion(
   from: Currency,
   rate: ExchangeRate,
 ) -> Int {
-  @rounded(amount * rate.units, 10.pow(12 + from.decimals - @decimals))
+  @rounded(amount * rate.units, 10.power(12 + from.decimals - @decimals))
 }
 
 // Converts an amount of the currency `from` into this one. Returns none if the result is too large

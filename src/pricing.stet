@@ -1,5 +1,6 @@
 // The library's entry point, which prices a whole booking.
 import json { Json }
+import ./due { Due }
 import ./itinerary { Flight, Stop }
 import ./money { Amount, CurrencyCode, Decimals }
 import ./passengers { Passenger }
@@ -105,8 +106,9 @@ pub fn price(tariff: Tariff, booking: Booking) -> Breakdown {
   claim if succeeds {
     expected = expected_journey(tariff, booking)
     every at, ticket in result.tickets {
-      ticket.is_made_out_to(booking.passengers[at], expected.legs)
-        and tickets.lists_what_is_due(ticket.flights, tariff, expected, booking.passengers[at])
+      due = Due { tariff, journey: expected, passenger: booking.passengers[at] }
+      ticket.is_made_out_to(due.passenger, expected.legs)
+        and every index, flight in ticket.flights { flight.lists_what_is_due(due, index) }
     }
   }
 

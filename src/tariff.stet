@@ -89,6 +89,8 @@ pub fn Tariff.currency(self, code: CurrencyCode) -> Currency {
 // What `price` comes to on a flight with this fare, in the currency `to`, however large that is.
 // It's none if the tables lack a currency or an exchange rate that it depends on.
 pub spec fn Tariff.expected_cost(self, price: Price, fare: Amount, to: CurrencyCode) -> Int? {
+  opaque
+
   claim (result else 0) >= 0
 
   currency = try @tables.currencies.get(to)

@@ -1,6 +1,6 @@
 // Prices one passenger's journey.
 import time
-import ./charges { Charge }
+import ./due { Due }
 import ./itinerary { Leg }
 import ./money { Amount, CurrencyCode }
 import ./passengers { Passenger }
@@ -59,44 +59,19 @@ pub spec fn FlightPrice.spares_child(
   }
 }
 
-// Whether `listed` is right for one charge on a flight: its cost if it's due, and otherwise none.
-pub spec fn is_right_amount(
-  listed: Amount?,
-  charge: Charge,
-  times_paid: Int,
-  tariff: Tariff,
-  journey: Journey,
-  passenger: Passenger,
-  at: Int,
-) -> Bool {
-  price = charge.applicable_price(journey.legs[at]) else return listed is none
-  if charge.is_waived_for(passenger, journey.start) { return listed is none }
-  if charge.max_per_journey is some(limit) and times_paid >= limit { return listed is none }
-  listed != 0
-    and tariff.expected_cost(price, passenger.fares[at], journey.currency) == some(listed else 0)
+// Whether this lists all of the charges that are due on the flight `at`, at their cost, and no
+// others.
+pub spec fn FlightPrice.lists_what_is_due(self, due: Due, at: Int) -> Bool {
+  (every code, amount in @charges { amount > 0 and due.tariff.tables.charges.has(code) })
+    and every code, charge in due.tariff.tables.charges {
+      due.amount(charge, at) == some(@charges.get(code) else 0)
+    }
 }
 
-// Whether each flight lists all of the charges that are due on it, at their cost, and no others.
-pub spec fn lists_what_is_due(
-  flights: [FlightPrice],
-  tariff: Tariff,
-  journey: Journey,
-  passenger: Passenger,
-) -> Bool {
-  every at, flight in flights {
-    (every code, _ in flight.charges { tariff.tables.charges.has(code) })
-      and every code, charge in tariff.tables.charges {
-        times_paid = times_listed(flights[..at], code)
-        is_right_amount(
-          flight.charges.get(code),
-          charge,
-          times_paid,
-          tariff,
-          journey,
-          passenger,
-          at,
-        )
-      }
+// Whether `times_paid` says how often each charge was due before the flight `at`.
+spec fn counts_earlier_flights(times_paid: Map<Text, Int>, due: Due, at: Int) -> Bool {
+  every code, charge in due.tariff.tables.charges {
+    (times_paid.get(code) else 0) == due.times_paid_before(charge, at)
   }
 }
 
@@ -119,7 +94,10 @@ fn price_flight(
   at: Size,
   times_paid: Map<Text, Int>,
 ) -> FlightPrice {
-  require at < journey.legs.size, at < passenger.fares.size
+  spec due = Due { tariff, journey, passenger }
+
+  require at < journey.legs.size, passenger.fares.size == journey.legs.size
+  proved require counts_earlier_flights(times_paid, due, at)
   claim if succeeds {
     result.fare == passenger.fares[at]
       and result.total == result.fare + result.charges.values().sum()
@@ -130,21 +108,20 @@ fn price_flight(
   }
 
   claim if succeeds { result.spares_child(tariff, passenger, journey.start) }
-  claim if succeeds {
-    every code, _ in result.charges { tariff.tables.charges.has(code) }
-  }
-
-  claim if succeeds {
-    every code, charge in tariff.tables.charges {
-      times = times_paid.get(code) else 0
-      is_right_amount(result.charges.get(code), charge, times, tariff, journey, passenger, at)
-    }
-  }
+  claim if succeeds { result.lists_what_is_due(due, at) }
 
   leg = journey.legs[at]
   fare = passenger.fares[at]
   var charges = Map<Text, Amount>()
   for code, charge in tariff.tables.charges {
+    invariant every done, amount in charges {
+      amount > 0 and tariff.tables.charges.has(done) and not _rest.has(done)
+    }
+
+    invariant every done, earlier in tariff.tables.charges {
+      _rest.has(done) or due.amount(earlier, at) == some(charges.get(done) else 0)
+    }
+
     price = charge.price_on(leg) else continue
     if charge.exempts(passenger, journey.start) { continue }
     if charge.is_used_up(times_paid.get(code) else 0) { continue }
@@ -166,11 +143,13 @@ fn count_charges(edit times_paid: Map<Text, Int>, flight: FlightPrice) {
 }
 
 pub fn price_ticket(tariff: Tariff, journey: Journey, passenger: Passenger) -> Ticket {
+  spec due = Due { tariff, journey, passenger }
+
   require passenger.fares.size == journey.legs.size
   claim if succeeds { result.is_made_out_to(passenger, journey.legs) }
   claim if succeeds { result.adds_up(passenger) }
   claim if succeeds {
-    lists_what_is_due(result.flights, tariff, journey, passenger)
+    every at, flight in result.flights { flight.lists_what_is_due(due, at) }
   }
 
   claim if succeeds { keeps_limits(result.flights, tariff) }
@@ -182,6 +161,7 @@ pub fn price_ticket(tariff: Tariff, journey: Journey, passenger: Passenger) -> T
   for at in 0..journey.legs.size {
     invariant every code: Text { (times_paid.get(code) else 0) == times_listed(flights, code) }
     invariant keeps_limits(flights, tariff)
+    invariant counts_earlier_flights(times_paid, due, at)
 
     flight = price_flight(tariff, journey, passenger, at, times_paid)
     count_charges(edit times_paid, flight)

@@ -1,0 +1,40 @@
+// What a passenger owes for a journey. The claims on tickets are judged by this, and nothing here
+// is run. It mustn't call the code that prices a ticket, or one slip would change both.
+import ./charges { Charge }
+import ./passengers { Passenger }
+import ./tariff { Tariff }
+import ./tickets { Journey }
+
+// All that one ticket's price depends on.
+pub spec data Due { tariff: Tariff, journey: Journey, passenger: Passenger }
+  where passenger.fares.size == journey.legs.size
+
+// What the charge would come to on the flight `at`, if it had no limit. It's none if the tables
+// can't say.
+pub spec fn Due.without_limit(self, charge: Charge, at: Int) -> Int? {
+  claim (result else 0) >= 0
+
+  leg = @journey.legs.get(at) else return 0
+  price = charge.applicable_price(leg) else return 0
+  if charge.is_waived_for(@passenger, @journey.start) { return 0 }
+  @tariff.expected_cost(price, @passenger.fares[at], @journey.currency)
+}
+
+// How many flights before `at` would pay the charge, if it had no limit.
+pub spec fn Due.earlier_times(self, charge: Charge, at: Int) -> Int {
+  range_list(0, at).count(earlier => @without_limit(charge, earlier) != 0)
+}
+
+// How many of those do pay it.
+pub spec fn Due.times_paid_before(self, charge: Charge, at: Int) -> Int {
+  times = @earlier_times(charge, at)
+  min(times, charge.max_per_journey else times)
+}
+
+// What's due of the charge on the flight `at`. It's none if the tables can't say.
+pub spec fn Due.amount(self, charge: Charge, at: Int) -> Int? {
+  claim (result else 0) >= 0
+
+  if charge.max_per_journey is some(limit) and @earlier_times(charge, at) >= limit { return 0 }
+  @without_limit(charge, at)
+}
