@@ -7,7 +7,6 @@ import ./tickets { Journey }
 
 // All that one ticket's price depends on.
 pub spec data Due { tariff: Tariff, journey: Journey, passenger: Passenger }
-  where passenger.fares.size == journey.legs.size
 
 // What the charge would come to on the flight `at`, if it had no limit. It's none if the tables
 // can't say.
@@ -15,9 +14,10 @@ pub spec fn Due.without_limit(self, charge: Charge, at: Int) -> Int? {
   claim (result else 0) >= 0
 
   leg = @journey.legs.get(at) else return 0
+  fare = @passenger.fares.get(at) else return 0
   price = charge.applicable_price(leg) else return 0
   if charge.is_waived_for(@passenger, @journey.start) { return 0 }
-  @tariff.expected_cost(price, @passenger.fares[at], @journey.currency)
+  @tariff.expected_cost(price, fare, @journey.currency)
 }
 
 // How many flights before `at` would pay the charge, if it had no limit.
@@ -37,4 +37,27 @@ pub spec fn Due.amount(self, charge: Charge, at: Int) -> Int? {
 
   if charge.max_per_journey is some(limit) and @earlier_times(charge, at) >= limit { return 0 }
   @without_limit(charge, at)
+}
+
+// Whether the tables say what's due of every charge on the flight `at`.
+pub spec fn Due.is_known_on(self, at: Int) -> Bool {
+  every _, charge in @tariff.tables.charges { @amount(charge, at) is not none }
+}
+
+pub spec fn Due.is_known(self) -> Bool {
+  every at in 0..@journey.legs.size { @is_known_on(at) }
+}
+
+// The fare and the known charges of the flight `at`, however large that is.
+pub spec fn Due.flight_total(self, at: Int) -> Int {
+  claim result >= 0
+
+  (@passenger.fares.get(at) else 0)
+    + @tariff.tables.charges.entry_list().sum(entry => @amount(entry.value, at) else 0)
+}
+
+pub spec fn Due.total(self) -> Int {
+  claim result >= 0
+
+  range_list(0, @journey.legs.size).sum(at => @flight_total(at))
 }

@@ -51,7 +51,33 @@ pub spec fn expected_journey(tariff: Tariff, booking: Booking) -> Journey {
   }
 }
 
+pub spec fn are_valid_passengers(passengers: [Passenger], journey: Journey) -> Bool {
+  passengers.size > 0 and every passenger in passengers {
+    passenger.fares.size == journey.legs.size and not passenger.is_under(0, journey.start)
+  }
+}
+
+// Whether the booking makes sense, whatever its charges are.
+pub spec fn is_valid(tariff: Tariff, booking: Booking) -> Bool {
+  tariff.tables.currencies.has(booking.currency)
+    and itinerary.is_in_order(booking.flights)
+    and itinerary.has_known_airports(booking.flights, tariff.tables.airports)
+    and are_valid_passengers(booking.passengers, expected_journey(tariff, booking))
+}
+
+pub spec fn total_due(tariff: Tariff, journey: Journey, passengers: [Passenger]) -> Int {
+  passengers.sum(passenger => Due { tariff, journey, passenger }.total())
+}
+
+// Whether all that's due can be worked out, and its total fits in an Amount.
+pub spec fn has_a_price(tariff: Tariff, journey: Journey, passengers: [Passenger]) -> Bool {
+  (every passenger in passengers { Due { tariff, journey, passenger }.is_known() })
+    and total_due(tariff, journey, passengers) <= Int.max_value()
+}
+
 fn check_passengers(passengers: [Passenger], journey: Journey) {
+  claim succeeds == are_valid_passengers(passengers, journey)
+
   if passengers.is_empty() { fail BookingError.no_passengers }
   for at, passenger in passengers {
     if passenger.fares.size != journey.legs.size { fail BookingError.wrong_fare_count(at + 1) }
@@ -63,6 +89,11 @@ fn check_passengers(passengers: [Passenger], journey: Journey) {
 
 // Fails with an ItineraryError, a BookingError or a CostError. It never gives part of a price.
 pub fn price(tariff: Tariff, booking: Booking) -> Breakdown {
+  // Every booking that can be priced is, and no other.
+  claim succeeds
+    == (is_valid(tariff, booking)
+      and has_a_price(tariff, expected_journey(tariff, booking), booking.passengers))
+
   // Each stop is classified by the time that really passes.
   claim if succeeds {
     result.stops.size == booking.flights.size - 1 and every at, stop in result.stops {
@@ -121,10 +152,14 @@ pub fn price(tariff: Tariff, booking: Booking) -> Breakdown {
   decimals = tariff.currency(booking.currency).decimals
   legs = itinerary.legs_of(booking.flights, tariff.tables.airports, tariff.tables.connection_limits)
   journey = Journey { currency: booking.currency, start: booking.flights[0].departs.date(), legs }
+  prove journey == expected_journey(tariff, booking)
   check_passengers(booking.passengers, journey)
 
   var priced = List<Ticket>()
-  for passenger in booking.passengers {
+  for at, passenger in booking.passengers {
+    invariant priced.sum(ticket => ticket.total)
+      == total_due(tariff, journey, booking.passengers[..at])
+
     priced.push(tickets.price_ticket(tariff, journey, passenger))
   }
 

@@ -76,6 +76,7 @@ spec fn counts_earlier_flights(times_paid: Map<Text, Int>, due: Due, at: Int) ->
 }
 
 pub fn total_of(amounts: [Amount]) -> Amount {
+  claim succeeds == (amounts.sum() <= Int.max_value())
   claim if succeeds { result == amounts.sum() }
 
   var total: Amount = 0
@@ -109,6 +110,8 @@ fn price_flight(
 
   claim if succeeds { result.spares_child(tariff, passenger, journey.start) }
   claim if succeeds { result.lists_what_is_due(due, at) }
+  claim if succeeds { result.total == due.flight_total(at) }
+  claim succeeds == (due.is_known_on(at) and due.flight_total(at) <= Int.max_value())
 
   leg = journey.legs[at]
   fare = passenger.fares[at]
@@ -121,6 +124,11 @@ fn price_flight(
     invariant every done, earlier in tariff.tables.charges {
       _rest.has(done) or due.amount(earlier, at) == some(charges.get(done) else 0)
     }
+
+    invariant fare
+        + charges.values().sum()
+        + _rest.entry_list().sum(entry => due.amount(entry.value, at) else 0)
+      == due.flight_total(at)
 
     price = charge.price_on(leg) else continue
     if charge.exempts(passenger, journey.start) { continue }
@@ -146,6 +154,8 @@ pub fn price_ticket(tariff: Tariff, journey: Journey, passenger: Passenger) -> T
   spec due = Due { tariff, journey, passenger }
 
   require passenger.fares.size == journey.legs.size
+  claim succeeds == (due.is_known() and due.total() <= Int.max_value())
+  claim if succeeds { result.total == due.total() }
   claim if succeeds { result.is_made_out_to(passenger, journey.legs) }
   claim if succeeds { result.adds_up(passenger) }
   claim if succeeds {
