@@ -3,7 +3,7 @@ import json { Json }
 import ./charges { Charge, Price, Rate }
 import ./itinerary { ConnectionLimits }
 import ./money { Amount, Currency, CurrencyCode, ExchangeRate, Money }
-import ./places { Airports }
+import ./places { Airports, Area }
 
 pub data Tables {
   airports: Airports,
@@ -51,28 +51,61 @@ pub CostError is Shown {
   }
 }
 
+pub spec fn Tables.lists_place(self, place: Text) -> Bool {
+  any airport, country in @airports { place == airport or place == country }
+}
+
+pub spec fn Tables.lists_area(self, condition: Area?) -> Bool {
+  area = condition else return true
+  every place in area { @lists_place(place) }
+}
+
+// Whether the tables list every place and currency that the rate names.
+pub spec fn Tables.lists_names_in(self, rate: Rate) -> Bool {
+  @lists_area(rate.from)
+    and @lists_area(rate.to)
+    and if rate.price is :fixed(fixed) { @currencies.has(fixed.currency) }
+}
+
+fn Tables.known_places(self) -> Set<Text> {
+  claim every place: Text { result.has(place) == @lists_place(place) }
+
+  var known = Set<Text>()
+  for airport, country in @airports {
+    known.add(airport)
+    known.add(country)
+  }
+
+  known
+}
+
 // A misspelled place would match no flight, and its tax would silently go uncollected.
-fn check_places(code: Str, rate: Rate, known: Set<Text>) {
-  for condition in [rate.from, rate.to] {
-    area = condition else continue
-    for place in area {
-      if not known.has(place) { fail TablesError.unknown_place(code, place) }
-    }
+fn check_area(code: Str, condition: Area?, known: Set<Text>) {
+  claim succeeds == if condition is some(area) { area.all(place => known.has(place)) }
+
+  area = condition else return
+  for place in area {
+    if not known.has(place) { fail TablesError.unknown_place(code, place) }
   }
 }
 
 pub fn Tariff.new(take tables: Tables) -> Tariff {
   claim if succeeds { identical(result.tables, old tables) }
-
-  var known_places = Set<Text>()
-  for airport, country in tables.airports {
-    known_places.add(airport)
-    known_places.add(country)
+  claim succeeds == every _, charge in (old tables).charges {
+    every rate in charge.rates { (old tables).lists_names_in(rate) }
   }
 
+  known_places = tables.known_places()
   for code, charge in tables.charges {
-    for rate in charge.rates {
-      check_places(code, rate, known_places)
+    invariant every done, earlier in tables.charges {
+      _rest.has(done) or every rate in earlier.rates { tables.lists_names_in(rate) }
+    }
+
+    for at, rate in charge.rates {
+      invariant every earlier in charge.rates[..at] { tables.lists_names_in(earlier) }
+
+      check_area(code, rate.from, known_places)
+      check_area(code, rate.to, known_places)
       if rate.price is :fixed(fixed) and not tables.currencies.has(fixed.currency) {
         fail TablesError.unknown_currency(code, fixed.currency)
       }
