@@ -89,6 +89,9 @@ fn check_passengers(passengers: [Passenger], journey: Journey) {
 
 // Fails with an ItineraryError, a BookingError or a CostError. It never gives part of a price.
 pub fn price(tariff: Tariff, booking: Booking) -> Breakdown {
+  claim never panics
+  claim terminates
+
   // Every booking that can be priced is, and no other.
   claim succeeds
     == (is_valid(tariff, booking)
@@ -163,6 +166,7 @@ pub fn price(tariff: Tariff, booking: Booking) -> Breakdown {
     priced.push(tickets.price_ticket(tariff, journey, passenger))
   }
 
+  prove every leg in journey.legs[1..] { leg.stop_before is not none }
   stops =
     journey.legs[1..].map(leg => leg.stop_before else panic("a stop comes before each later leg"))
   total = tickets.total_of(priced.map(ticket => ticket.total))

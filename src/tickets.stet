@@ -142,6 +142,7 @@ fn price_flight(
 }
 
 fn count_charges(edit times_paid: Map<Text, Int>, flight: FlightPrice) {
+  proved require every code: Text { (times_paid.get(code) else 0) < Int.max_value() }
   claim every code: Text {
     (times_paid.get(code) else 0)
       == ((old times_paid).get(code) else 0) + if flight.charges.has(code) { 1 } else { 0 }
