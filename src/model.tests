@@ -6,11 +6,11 @@ import ./charges { Charge, ConnectionRule, Event, Price, Rate, Route }
 import ./helpers { day, fixed, local, tables_with }
 import ./itinerary { Flight }
 import ./local_time { LocalTime }
-import ./money
+import ./money { Currency, CurrencyCode, Decimals, ExchangeRate, Percent, Rounding }
 import ./passengers { Passenger }
 import ./places { Area }
 import ./pricing { Booking }
-import ./tariff { Tariff }
+import ./tariff { Tables, Tariff }
 
 table Airport | code: Str | country: Str {
   heathrow    | "LHR"     | "GB"
@@ -35,13 +35,46 @@ table Age      | born: Str    | years: Int {
   just_sixteen | "2011-03-01" | 16
 }
 
+table Coin | code: Str {
+  dollar   | "USD"
+  pound    | "GBP"
+  yen      | "JPY"
+}
+
+// The simple ones often land on a whole step, or halfway between two.
+table SampleExchange | numerator: Int  | denominator: Int {
+  half               | 1               | 2
+  par                | 1               | 1
+  five_for_four      | 5               | 4
+  large              | 15_137          | 100
+  small              | 6606            | 1_000_000
+  twelve_places      | 785_500_000_001 | 1_000_000_000_000
+}
+
+type SampleStep = Int where 1 <= it <= 100
+
+// `buys` has the rate into each Coin. They needn't agree with the rates back.
+data SampleCurrency {
+  decimals: Decimals,
+  round_to: SampleStep,
+  rounding: Rounding,
+  buys: [SampleExchange?; 3],
+}
+
+// The rules of each Coin, and the one that the booking is in.
+data Market { currencies: [SampleCurrency; 3], paid_in: Coin }
+
+// The model fails with this if it needs an exchange rate that the market lacks.
+type NoRate {}
+
 type Small = Int where 0 <= it <= 3
-type Cents = Int where 0 <= it <= 100_000
+type Units = Int where 0 <= it <= 100_000
 type Region = airport(Airport) | country_of(Airport)
-type SamplePrice = dollars(Cents) | pounds(Cents) | per_mille(Small)
+type Millionths = Int where 0 <= it <= 1_500_000
+type SamplePrice = fixed(Units, Coin) | share_of_fare(Millionths) | eighths_of_fare(Small)
 
 data Hop { from: Airport, to: Airport, wait_before: Wait, offsets: (time.Offset, time.Offset) }
-data Traveler { age: Age, is_crew: Bool, first_fare: Cents }
+data Traveler { age: Age, is_crew: Bool, first_fare: Units }
 data SampleRate { from: Region?, to: Region?, route: Route?, price: SamplePrice }
 
 data SampleCharge {
@@ -71,25 +104,56 @@ fn is_within(airport: Airport, region: Region?) -> Bool {
   }
 }
 
-// The cents that one flight would pay, before any exemption or limit.
-fn full_cost(charge: SampleCharge, hop: Hop, fare: Int) -> Int {
+// Chooses between the multiples of the booking's step on each side of a fraction.
+fn Market.round(self, numerator: i128, denominator: i128) -> Int {
+  currency = @currencies[Int(@paid_in)]
+  whole_units = numerator / denominator
+  below = whole_units - whole_units % currency.round_to
+  if below * denominator == numerator { return Int(below) }
+  above = below + currency.round_to
+  is_nearer_below = numerator - below * denominator < above * denominator - numerator
+  Int(match currency.rounding {
+    :half_up => if is_nearer_below { below } else { above }
+    :up => above
+    :down => below
+  })
+}
+
+fn Market.exchange(self, amount: Int, coin: Coin) -> Int {
+  if coin == @paid_in or amount == 0 { return amount }
+  from = @currencies[Int(coin)]
+  to = @currencies[Int(@paid_in)]
+  rate = from.buys[Int(@paid_in)] else fail NoRate {}
+  @round(
+    i128(amount) * rate.numerator * 10.pow(to.decimals),
+    i128(rate.denominator) * 10.pow(from.decimals),
+  )
+}
+
+// What one flight would pay, before any exemption or limit.
+fn full_cost(charge: SampleCharge, hop: Hop, fare: Int, market: Market) -> Int {
   for rate in charge.rates {
     is_domestic = hop.from.country == hop.to.country
     if rate.route == :domestic and not is_domestic { continue }
     if rate.route == :international and is_domestic { continue }
     if not is_within(hop.from, rate.from) or not is_within(hop.to, rate.to) { continue }
     return match rate.price {
-      :dollars(cents) => cents
-      :pounds(pence) => (pence * 125 + 50) / 100
-      :per_mille(parts) => (fare * parts + 500) / 1000
+      :fixed(amount, coin) => market.exchange(amount, coin)
+      :share_of_fare(millionths) => market.round(fare * millionths, 1_000_000)
+      :eighths_of_fare(eighths) => market.round(fare * eighths, 8)
     }
   }
 
   0
 }
 
-// The cents that a passenger pays of one charge, on each flight.
-fn modeled_costs(charge: SampleCharge, hops: [Hop], traveler: Traveler) -> List<Int> {
+// What a passenger pays of one charge, on each flight.
+fn modeled_costs(
+  charge: SampleCharge,
+  hops: [Hop],
+  traveler: Traveler,
+  market: Market,
+) -> List<Int> {
   var costs = List.filled(hops.size, 0)
   if charge.exempts_crew and traveler.is_crew { return costs }
   if charge.exempt_under is some(age) and traveler.age.years < age.years { return costs }
@@ -97,7 +161,7 @@ fn modeled_costs(charge: SampleCharge, hops: [Hop], traveler: Traveler) -> List<
     connects = is_connection(hops, if charge.on is :departure { at } else { at + 1 })
     if charge.connections == (if connects { :exempt } else { :only }) { continue }
     if charge.limit == costs.count(cost => cost > 0) { break }
-    costs[at] = full_cost(charge, hop, traveler.fare(at))
+    costs[at] = full_cost(charge, hop, traveler.fare(at), market)
   }
 
   costs
@@ -131,9 +195,9 @@ fn area_of(region: Region?) -> Area? {
 
 fn rate_of(sample: SampleRate) -> Rate {
   price: Price = match sample.price {
-    :dollars(cents) => fixed(cents, "USD")
-    :pounds(pence) => fixed(pence, "GBP")
-    :per_mille(parts) => :percent(money.Percent.units(parts * 1000))
+    :fixed(amount, coin) => fixed(amount, coin.code)
+    :share_of_fare(millionths) => :percent(Percent.units(millionths))
+    :eighths_of_fare(eighths) => :percent(Percent.units(eighths * 125_000))
   }
 
   Rate { from: area_of(sample.from), to: area_of(sample.to), route: sample.route, price }
@@ -149,6 +213,24 @@ fn charge_of(sample: SampleCharge) -> Charge {
     max_per_journey: sample.limit,
     rates: sample.rates.map(rate => rate_of(rate)),
   }
+}
+
+fn tables_of(samples: [SampleCharge], market: Market) -> Tables {
+  var tables = tables_with(List.filled_by(samples.size, at => ("C{at}", charge_of(samples[at]))))
+  for from in Coin.all {
+    SampleCurrency { decimals, round_to, rounding, buys } = market.currencies[Int(from)]
+    tables.currencies[from.code] = Currency { decimals, round_to, rounding }
+
+    var rates = Map<CurrencyCode, ExchangeRate>()
+    for to in Coin.all {
+      rate = buys[Int(to)] else continue
+      rates[to.code] = ExchangeRate.units(1_000_000_000_000 / rate.denominator * rate.numerator)
+    }
+
+    tables.exchange_rates[from.code] = rates
+  }
+
+  tables
 }
 
 fn passenger_of(traveler: Traveler, flight_count: Size) -> Passenger {
@@ -167,12 +249,21 @@ test "a breakdown matches a plain model" (
   hops: Hops,
   travelers: Travelers,
   samples: List<SampleCharge>,
+  market: Market,
 ) {
-  tables = tables_with(List.filled_by(samples.size, at => ("C{at}", charge_of(samples[at]))))
+  tariff = Tariff(tables_of(samples, market))
   passengers = travelers.map(traveler => passenger_of(traveler, hops.size))
-  booking = Booking { currency: "USD", flights: flights_of(hops), passengers }
-  breakdown = pricing.price(Tariff(tables), booking)
+  booking = Booking { currency: market.paid_in.code, flights: flights_of(hops), passengers }
+  modeled = travelers.map(
+    traveler => samples.map(sample => modeled_costs(sample, hops, traveler, market))
+  ) catch _ {
+    expect pricing.price(tariff, booking) fails :no_exchange_rate(_, _)
+    return
+  }
 
+  breakdown = pricing.price(tariff, booking)
+  expect breakdown.currency == market.paid_in.code
+  expect breakdown.decimals == market.currencies[Int(market.paid_in)].decimals
   expect breakdown.stops.map(stop => stop.kind is :connection)
     == List.filled_by(hops.size - 1, at => is_connection(hops, at + 1))
 
@@ -180,7 +271,7 @@ test "a breakdown matches a plain model" (
   for index, traveler in travelers {
     ticket = breakdown.tickets[index]
     expect ticket.passenger == traveler.age.name
-    costs = samples.map(sample => modeled_costs(sample, hops, traveler))
+    costs = modeled[index]
     for at, hop in hops {
       all_costs = List.filled_by(costs.size, number => ("C{number}", costs[number][at]))
       flight = ticket.flights[at]
