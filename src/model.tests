@@ -27,13 +27,43 @@ table Wait        | minutes: Int {
   over_one_day    | 1441
 }
 
-// The journey starts on March 1, 2027.
-table Age      | born: Str    | years: Int {
-  infant       | "2025-03-02" | 1
-  just_two     | "2025-03-01" | 2
-  fifteen      | "2011-03-02" | 15
-  just_sixteen | "2011-03-01" | 16
+// The days on each side of a year's end and of a leap day, in order.
+table DayOfYear | text: Str {
+  new_year      | "01-01"
+  february_28   | "02-28"
+  leap_day      | "02-29"
+  march_1       | "03-01"
+  march_2       | "03-02"
+  year_end      | "12-31"
 }
+
+// Each begins with a leap year, and has one in every four.
+table Era     | first_year: Int {
+  present     | 2008
+  around_1970 | 1952
+  far_future  | 9976
+}
+
+// Years are counted from the start of the era, so that everyone is born before the journey.
+type BirthYear = Int where 0 <= it <= 17
+type StartYear = Int where 18 <= it <= 21
+
+table ClockTime | text: Str {
+  midnight      | "00:00:00"
+  noon          | "12:00:00"
+  last_second   | "23:59:59"
+}
+
+table Zone     | text: Str {
+  utc          | "Z"
+  baker_island | "-12:00"
+  newfoundland | "-03:30"
+  nepal        | "+05:45"
+  kiritimati   | "+14:00"
+}
+
+// What the local calendar and clock show at the first departure.
+data Start { era: Era, year: StartYear, day: DayOfYear, clock: ClockTime, zone: Zone }
 
 table Coin | code: Str {
   dollar   | "USD"
@@ -69,24 +99,41 @@ type NoRate {}
 
 type Small = Int where 0 <= it <= 3
 type Units = Int where 0 <= it <= 100_000
+type Age = Int where 0 <= it <= 18
+type Category = crew | diplomat | student
+type Categories = List<Category> where it.size <= 2
 type Region = airport(Airport) | country_of(Airport)
 type Millionths = Int where 0 <= it <= 1_500_000
 type SamplePrice = fixed(Units, Coin) | share_of_fare(Millionths) | eighths_of_fare(Small)
 
 data Hop { from: Airport, to: Airport, wait_before: Wait, offsets: (time.Offset, time.Offset) }
-data Traveler { age: Age, is_crew: Bool, first_fare: Units }
+data Traveler { year: BirthYear, birthday: DayOfYear, categories: Categories, first_fare: Units }
 data SampleRate { from: Region?, to: Region?, route: Route?, price: SamplePrice }
 
 data SampleCharge {
   on: Event,
   connections: ConnectionRule,
   exempt_under: Age?,
-  exempts_crew: Bool,
+  exempt_categories: Categories,
   limit: Small?,
   rates: List<SampleRate>,
 }
 
 fn Traveler.fare(self, at: Int) -> Int { @first_fare + 1001 * at }
+
+// A generated February 29 stands for March 1 in a year that has none.
+fn DayOfYear.in_year(self, year: Int) -> DayOfYear {
+  if self is :leap_day and year % 4 != 0 { :march_1 } else { self }
+}
+
+// Counts the birthdays that have come by the first departure.
+fn Traveler.age(self, start: Start) -> Int {
+  birthday = Int(@birthday.in_year(@year))
+  today = (start.year, Int(start.day.in_year(start.year)))
+  var age = 0
+  while (@year + age + 1, birthday) <= today { age += 1 }
+  age
+}
 
 // Whether the stop before the flight `at` is a connection. There's none at either end.
 fn is_connection(hops: [Hop], at: Int) -> Bool {
@@ -151,12 +198,13 @@ fn full_cost(charge: SampleCharge, hop: Hop, fare: Int, market: Market) -> Int {
 fn modeled_costs(
   charge: SampleCharge,
   hops: [Hop],
+  start: Start,
   traveler: Traveler,
   market: Market,
 ) -> List<Int> {
   var costs = List.filled(hops.size, 0)
-  if charge.exempts_crew and traveler.is_crew { return costs }
-  if charge.exempt_under is some(age) and traveler.age.years < age.years { return costs }
+  if Set.of(charge.exempt_categories).has_any(Set.of(traveler.categories)) { return costs }
+  if charge.exempt_under is some(age) and traveler.age(start) < age { return costs }
   for at, hop in hops {
     connects = is_connection(hops, if charge.on is :departure { at } else { at + 1 })
     if charge.connections == (if connects { :exempt } else { :only }) { continue }
@@ -167,12 +215,22 @@ fn modeled_costs(
   costs
 }
 
-// Each flight takes two hours. The clocks are set at random, apart from the first.
-fn flights_of(hops: [Hop]) -> List<Flight> {
-  var flights = List<Flight>(), now = local("03-01T12:00:00Z").instant
+fn date_text(era: Era, year: Int, day_of_year: DayOfYear) -> Text {
+  "{era.first_year + year}-{day_of_year.in_year(year).text}"
+}
+
+fn first_departure(start: Start) -> LocalTime {
+  text = "{date_text(start.era, start.year, start.day)}T{start.clock.text}{start.zone.text}"
+  LocalTime.read(text) else panic("the model's time is malformed")
+}
+
+// Each flight takes two hours. The clocks are set at random.
+fn flights_of(hops: [Hop], start: Start) -> List<Flight> {
+  first = first_departure(start)
+  var flights = List<Flight>(), now = first.instant
   for at, hop in hops {
     if at > 0 { now += 1m * hop.wait_before.minutes }
-    departs = written_and_read(now, if at == 0 { 0 } else { hop.offsets.0 })
+    departs = if at == 0 { first } else { written_and_read(now, hop.offsets.0) }
     now += 2h
     arrives = written_and_read(now, hop.offsets.1)
     flights.push(Flight { from: hop.from.code, to: hop.to.code, departs, arrives })
@@ -208,8 +266,8 @@ fn charge_of(sample: SampleCharge) -> Charge {
     name: "Fee",
     on: sample.on,
     connections: sample.connections,
-    exempt_under_age: sample.exempt_under?.years,
-    exempt_categories: if sample.exempts_crew { ["crew"] } else { [] },
+    exempt_under_age: sample.exempt_under,
+    exempt_categories: sample.exempt_categories.map(category => "{category.name}"),
     max_per_journey: sample.limit,
     rates: sample.rates.map(rate => rate_of(rate)),
   }
@@ -233,11 +291,11 @@ fn tables_of(samples: [SampleCharge], market: Market) -> Tables {
   tables
 }
 
-fn passenger_of(traveler: Traveler, flight_count: Size) -> Passenger {
+fn passenger_of(traveler: Traveler, era: Era, flight_count: Size) -> Passenger {
   Passenger {
-    name: traveler.age.name,
-    born: day(traveler.age.born),
-    categories: if traveler.is_crew { ["crew"] } else { [] },
+    name: traveler.birthday.name,
+    born: day(date_text(era, traveler.year, traveler.birthday)),
+    categories: traveler.categories.map(category => "{category.name}"),
     fares: List.filled_by(flight_count, at => traveler.fare(at)),
   }
 }
@@ -247,15 +305,16 @@ type Travelers = List<Traveler> where 1 <= it.size <= 3
 
 test "a breakdown matches a plain model" (
   hops: Hops,
+  start: Start,
   travelers: Travelers,
   samples: List<SampleCharge>,
   market: Market,
 ) {
   tariff = Tariff(tables_of(samples, market))
-  passengers = travelers.map(traveler => passenger_of(traveler, hops.size))
-  booking = Booking { currency: market.paid_in.code, flights: flights_of(hops), passengers }
+  passengers = travelers.map(traveler => passenger_of(traveler, start.era, hops.size))
+  booking = Booking { currency: market.paid_in.code, flights: flights_of(hops, start), passengers }
   modeled = travelers.map(
-    traveler => samples.map(sample => modeled_costs(sample, hops, traveler, market))
+    traveler => samples.map(sample => modeled_costs(sample, hops, start, traveler, market))
   ) catch _ {
     expect pricing.price(tariff, booking) fails :no_exchange_rate(_, _)
     return
@@ -270,7 +329,7 @@ test "a breakdown matches a plain model" (
   var total = 0
   for index, traveler in travelers {
     ticket = breakdown.tickets[index]
-    expect ticket.passenger == traveler.age.name
+    expect ticket.passenger == traveler.birthday.name
     costs = modeled[index]
     for at, hop in hops {
       all_costs = List.filled_by(costs.size, number => ("C{number}", costs[number][at]))
