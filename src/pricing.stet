@@ -172,3 +172,32 @@ pub fn price(tariff: Tariff, booking: Booking) -> Breakdown {
   total = tickets.total_of(priced.map(ticket => ticket.total))
   Breakdown { currency: booking.currency, decimals, stops, tickets: priced, total }
 }
+
+// Nobody pays a charge that exempts their category, or the connection that they're making. These
+// claims don't mention Due, so they'd catch a mistake that it shared with the code.
+pub proof fn exemptions_are_honored(
+  tariff: Tariff,
+  booking: Booking,
+  breakdown: Breakdown,
+  who: Size,
+  at: Size,
+) {
+  require price(tariff, booking) returns priced and identical(priced, breakdown)
+  require who < booking.passengers.size, at < booking.flights.size
+
+  spec flights = breakdown.tickets[who].flights
+
+  claim flights[at].spares_categories(tariff, booking.passengers[who])
+  claim if breakdown.stops.get(at)?.kind == :connection {
+    tickets.spares_connection(flights[at], flights[at + 1], tariff)
+  }
+
+  due = Due {
+    tariff,
+    journey: expected_journey(tariff, booking),
+    passenger: booking.passengers[who],
+  }
+
+  tickets.listed_charges_apply(flights[at], due, at)
+  if at + 1 < flights.size { tickets.listed_charges_apply(flights[at + 1], due, at + 1) }
+}

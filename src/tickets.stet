@@ -59,6 +59,25 @@ pub spec fn FlightPrice.spares_child(
   }
 }
 
+// Whether the flight is free of every charge that exempts one of this passenger's categories.
+pub spec fn FlightPrice.spares_categories(self, tariff: Tariff, passenger: Passenger) -> Bool {
+  every code, charge in tariff.tables.charges {
+    every category in passenger.categories {
+      if charge.exempt_categories.has(category) { not @charges.has(code) }
+    }
+  }
+}
+
+// Whether a passenger who changes from one of these flights to the other pays nothing for that
+// arrival or departure, under any charge that exempts connections.
+pub spec fn spares_connection(inbound: FlightPrice, outbound: FlightPrice, tariff: Tariff) -> Bool {
+  every code, charge in tariff.tables.charges {
+    if charge.connections is :exempt {
+      not (if charge.on is :arrival { inbound } else { outbound }).charges.has(code)
+    }
+  }
+}
+
 // Whether this lists all of the charges that are due on the flight `at`, at their cost, and no
 // others.
 pub spec fn FlightPrice.lists_what_is_due(self, due: Due, at: Int) -> Bool {
@@ -66,6 +85,14 @@ pub spec fn FlightPrice.lists_what_is_due(self, due: Due, at: Int) -> Bool {
     and every code, charge in due.tariff.tables.charges {
       due.amount(charge, at) == some(@charges.get(code) else 0)
     }
+}
+
+pub proof fn listed_charges_apply(flight: FlightPrice, due: Due, at: Int) {
+  require 0 <= at < due.journey.legs.size, flight.lists_what_is_due(due, at)
+  claim flight.spares_categories(due.tariff, due.passenger)
+  claim every code, charge in due.tariff.tables.charges {
+    if flight.charges.has(code) { charge.is_allowed_at_stop(due.journey.legs[at]) }
+  }
 }
 
 // Whether `times_paid` says how often each charge was due before the flight `at`.
