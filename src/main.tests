@@ -63,6 +63,20 @@ test "the example's breakdown is printed as a receipt" with scenarios {
   })
 }
 
+test "a receipt in yen has no decimals, and charges that are rounded up to tens" with scenarios {
+  with_tool(() => {
+    printed = run_command("--receipt tables -", input: example_booking.replace("USD", "JPY"))
+    lines = printed.stdout.lines().map(line => line.words().list().join(" "))
+    expect lines[1] == "ORD to JFK, base fare 12,900"
+    expect lines[2] == "US Transportation tax 970"     // 967.5
+    expect lines[3] == "XF Facility charge 690"        // 681.165
+    expect lines[8] == "GB Air passenger duty 17,350"  // 17,343.9
+    expect lines[9] == "YC Customs fee 1,090"          // 1,089.864
+    expect lines[10] == "Ticket total 122,500"
+    expect lines.last() == "Total in JPY 201,810"
+  })
+}
+
 test "a name can't add lines or escapes to a receipt" with scenarios {
   with_tool(() => {
     booking = example_booking.replace("Ann", `A\u001b[2J\nB`)
@@ -95,6 +109,18 @@ test "a booking with a mistake gets a message and no price" with scenarios {
     expect_refusal(
       with_booking_edit("T19:00", "T16:00"),
       "booking: flight 2 departs before the one before it arrives",
+    )
+    expect_refusal(
+      with_booking_edit("T16:10", "T14:00"),
+      "booking: flight 1 doesn't arrive after it departs",
+    )
+    expect_refusal(
+      with_booking_edit("2018", "2028"),
+      "booking: passenger 2 is born after the journey starts",
+    )
+    expect_refusal(
+      with_booking_edit("9675", "{Int.max_value()}"),
+      "booking: an amount is too large to count in 64 bits",
     )
     expect_refusal(
       with_booking_edit("9675", "-1"),

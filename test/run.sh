@@ -30,5 +30,12 @@ expect_text err "the currency EUR isn't in the tables"
 expect_exit 2 "$PROGRAM" "$example/tables.json" missing
 expect_text err 'no such file or folder'
 
+# A price that can't be written isn't reported as a success. Not every system has /dev/full.
+if [ -c /dev/full ]; then
+  to_full_disk() { "$@" > /dev/full; }
+  expect_exit 3 to_full_disk "$PROGRAM" "$example/tables.json" "$example/booking.json"
+  expect_text err 'the output is incomplete'
+fi
+
 expect_exit 0 "$PROGRAM" --help
 expect_text out usage
