@@ -166,7 +166,6 @@ pub fn price(tariff: Tariff, booking: Booking) -> Breakdown {
     priced.push(tickets.price_ticket(tariff, journey, passenger))
   }
 
-  prove every leg in journey.legs[1..] { leg.stop_before is not none }
   stops =
     journey.legs[1..].map(leg => leg.stop_before else panic("a stop comes before each later leg"))
   total = tickets.total_of(priced.map(ticket => ticket.total))

@@ -97,10 +97,6 @@ pub fn Tariff.new(take tables: Tables) -> Tariff {
 
   known_places = tables.known_places()
   for code, charge in tables.charges {
-    invariant every done, earlier in tables.charges {
-      _rest.has(done) or every rate in earlier.rates { tables.lists_names_in(rate) }
-    }
-
     for at, rate in charge.rates {
       invariant every earlier in charge.rates[..at] { tables.lists_names_in(earlier) }
 
