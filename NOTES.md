@@ -14,7 +14,7 @@
 3. My fares and the charges listed for me add up to my total, in the currency's smallest unit.
 4. I never pay a charge that I'm exempt from, or one that doesn't apply to my flight.
 5. The price that I'm shown is the full price. No charge that's due is left out, and if one can't
-   be worked out, I get no price at all.
+   be worked out, I get no price at all. A charge that isn't due never keeps me from getting one.
 6. Each charge is rounded once, the way its ticket's currency says, and by less than one step.
 
 ## Other rules

@@ -85,27 +85,47 @@ list. NOTES.md has the finer rules, and the open questions.
 
 ## What's proved, and what's tested
 
-Proved, of every breakdown that `pricing.price` returns:
+Proved of `pricing.price`, for any tables and any booking:
 
 - Each stop is a connection exactly when the time between the two flights' instants is within the
   limit. Their offsets play no other part.
+- Each flight of each ticket lists every charge that's due, at its cost, and no other. A charge is
+  due if its rule for connections allows it, a rate covers the flight, the passenger isn't exempt,
+  earlier flights haven't used up its limit, and it comes to more than nothing. The first rate that
+  covers the flight sets the price.
+- Each cost is in the booking's currency. It's the table's own amount, or the exact percentage or
+  conversion, rounded once by that currency's rule and by less than one step.
 - No ticket lists a charge more often than its `max_per_journey`.
-- Each flight has the passenger's own fare. That and its listed charges equal its total, the flights'
-  totals equal the ticket's, and the tickets' equal the booking's.
-- A child pays no charge that exempts their age.
+- Nobody pays a charge that exempts their age, their category or the connection that they're making.
+- Each ticket has its passenger's name and fares, and the booking's airports. A flight's fare and
+  listed charges equal its total, the flights' totals equal the ticket's, and the tickets' equal the
+  booking's.
+- A booking gets a price exactly when it's valid, the tables can convert each charge that's due, and
+  its total is at most 2^63 - 1. It's valid if its currency and airports are listed, it has flights
+  that can be flown in order, and it has passengers, each born by the first day and with one fare for
+  each flight.
+- It always ends and never panics, as long as memory doesn't run out.
 
-Proved of the parts:
+Proved of the steps before and after it:
 
-- Given a journey's legs, a ticket lists each charge that applies, isn't exempted, has room under its
-  limit and comes to more than nothing, and it lists no others. Each amount is the table's own, or
-  the exact percentage or conversion rounded once by the currency's rule.
-- A charge that exempts connections never applies at one.
+- `Tariff` refuses tables exactly when a charge names a place or a currency that they don't list, and
+  otherwise keeps them as they are.
+- A flight's time is read as the instant and the offset that its text gives, to the microsecond.
 - The JSON text that's made from a breakdown means that breakdown.
 
-Only tested, by examples and against a plain model on generated bookings: reading times and finding
-the local date, looking up a leg's airports, which rate covers a flight, `connections: only`, that
-the right passengers are exempt by category and nobody else is let off, and that valid input gets a
-price at all. Refusals, reading JSON, the receipt and the command are tested by examples, and damaged
-JSON is tested not to cause a panic. A total that's too large is checked for at run time, and refused.
+**Where the proofs stop.** They show that the code agrees with src/due.stet and the other spec
+functions, which call none of the code that they judge. Whether those say what this page does is for
+a reader and the tests to check. The proofs take the calendar and the meaning of a time's text from
+Stet's standard library, and can't tell whether a site's tables are right.
+
+Only tested:
+
+- The order of a flight's charges. That and the prices are compared with a plain model, on bookings
+  with generated currencies, rounding rules, exchange rates, dates, offsets, ages and categories.
+- Which reason a refusal gives, reading JSON, the receipt, and the command that joins the steps and
+  sets the exit code. These are tested by examples, and damaged JSON is tested not to cause a panic.
+
+Checked at run time: the ranges of the input's numbers and the form of its codes, as JSON is read.
+`receipt.format` panics if the tariff that it's given lacks one of the breakdown's charges.
 
 test/large.sh prices 500 passengers on 200 flights against 500 charges, which takes about a second.
