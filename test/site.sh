@@ -1,0 +1,34 @@
+#!/bin/sh
+# Uses the library as a booking site would, from a project of its own. It runs in an empty folder.
+set -eu
+
+library=$(cd "$(dirname "$0")/.." && pwd)
+
+stet new site tool empty
+cd site
+stet add "$library" airline/ticket_tax
+cp "$library/example/tables.json" "$library/example/booking.json" src
+
+cat > src/main.stet <<'SITE'
+import json
+import airline/ticket_tax { Booking, Tables, Tariff }
+
+const tables_json: Str = embed "tables.json"
+const booking_json: Str = embed "booking.json"
+
+fn main() {
+  tariff = Tariff(json.decode_strict<Tables>(tables_json))
+  booking = json.decode_strict<Booking>(booking_json)
+  breakdown = ticket_tax.price(tariff, booking)
+  Console.print("total: {breakdown.total}")
+  Console.print(ticket_tax.format_receipt(breakdown, tariff))
+
+  _ = ticket_tax.price(tariff, Booking { ..booking, passengers: [] })
+    catch ticket_tax.BookingError(reason) { Console.print("refused: {reason}") }
+}
+SITE
+
+stet run src/main.stet > out
+grep -qx 'total: 194692' out
+grep -qx 'Total in USD  *1,946.92' out
+grep -qx 'refused: the booking has no passengers' out
