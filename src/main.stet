@@ -1,12 +1,10 @@
 // The command that drives the library. It reads the tables and a booking as JSON, and prints the
-// breakdown.
+// breakdown. It imports the library by name, so it can use only what a site can.
 import cli
 import io
 import json
 import system
-import ./pricing { Booking, Breakdown }
-import ./receipt
-import ./tariff { Tables, Tariff }
+import ticket_tax { Booking, Breakdown, Tables, Tariff }
 
 // Adds taxes and airport fees to a booking.
 data Options {
@@ -30,7 +28,7 @@ fn read_tariff(source: [u8]) -> Tariff {
 }
 
 fn price_booking(tariff: Tariff, source: [u8]) -> Breakdown {
-  pricing.price(tariff, json.decode_strict<Booking>(source)) catch e {
+  ticket_tax.price(tariff, json.decode_strict<Booking>(source)) catch e {
     fail Failure.refused("booking: {e}")
   }
 }
@@ -44,7 +42,12 @@ fn to_json(breakdown: Breakdown) -> Text {
 fn run(options: Options) {
   tariff = read_tariff(read_input(options.tables.path()))
   breakdown = price_booking(tariff, read_input(options.booking.path()))
-  output = if options.receipt { receipt.format(breakdown, tariff) } else { to_json(breakdown) }
+  output = if options.receipt {
+    ticket_tax.format_receipt(breakdown, tariff)
+  } else {
+    to_json(breakdown)
+  }
+
   io.with_stdout(printer => printer(output)) catch e {
     fail Failure.write_failed("the output is incomplete: {e.text()}")
   }
