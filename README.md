@@ -30,17 +30,18 @@ can't be read, and 3 if output was lost.
 
 ## The library
 
-The modules in src/, apart from main, use no files, network or clock. Check the tables once by making
-a `Tariff`, and then price any number of bookings. The JSON's fields are those of the Stet types.
+Add it to a Stet project with `stet add DIR airline/ticket_tax`, where DIR is this folder.
+[ticket_tax.stet](ticket_tax.stet) lists all that it offers. It uses no files, network or clock.
+Check the tables once by making a `Tariff`, and then price any number of bookings. The JSON's fields
+are those of the Stet types.
 
 ```stet
 import json
-import ./pricing { Booking }
-import ./tariff { Tables, Tariff }
+import airline/ticket_tax { Booking, Tables, Tariff }
 
 fn full_price(tables_json: Str, booking_json: Str) -> Int {
   tariff = Tariff(json.decode_strict<Tables>(tables_json))
-  breakdown = pricing.price(tariff, json.decode_strict<Booking>(booking_json))
+  breakdown = ticket_tax.price(tariff, json.decode_strict<Booking>(booking_json))
   breakdown.total
 }
 ```
@@ -85,7 +86,7 @@ list. NOTES.md has the finer rules, and the open questions.
 
 ## What's proved, and what's tested
 
-Proved of `pricing.price`, for any tables and any booking:
+Proved of `ticket_tax.price`, for any tables and any booking:
 
 - Each stop is a connection exactly when the time between the two flights' instants is within the
   limit. Their offsets play no other part.
@@ -126,6 +127,6 @@ Only tested:
   sets the exit code. These are tested by examples, and damaged JSON is tested not to cause a panic.
 
 Checked at run time: the ranges of the input's numbers and the form of its codes, as JSON is read.
-`receipt.format` panics if the tariff that it's given lacks one of the breakdown's charges.
+`format_receipt` panics if the tariff that it's given lacks one of the breakdown's charges.
 
 test/large.sh prices 500 passengers on 200 flights against 500 charges, which takes about a second.

@@ -35,7 +35,7 @@ pub type Price = fixed(Money) | percent(Percent)
 // they judge, or one slip would change both.
 
 // Whether the charge's rule for connections lets it apply to this flight.
-pub spec fn Charge.is_allowed_at_stop(self, leg: Leg) -> Bool {
+internal spec fn Charge.is_allowed_at_stop(self, leg: Leg) -> Bool {
   connects_before = leg.stop_before is some(before) and before.kind is :connection
   connects_after = leg.stop_after is some(after) and after.kind is :connection
   match (@connections, @on) {
@@ -53,7 +53,7 @@ pub spec fn is_place_allowed(place: Place, condition: Area?) -> Bool {
 }
 
 // Whether the flight meets all of the rate's conditions.
-pub spec fn Rate.is_met_by(self, leg: Leg) -> Bool {
+internal spec fn Rate.is_met_by(self, leg: Leg) -> Bool {
   is_place_allowed(leg.from, @from) and is_place_allowed(leg.to, @to) and match @route {
     none => true
     some(:domestic) => leg.from.country == leg.to.country
@@ -62,7 +62,7 @@ pub spec fn Rate.is_met_by(self, leg: Leg) -> Bool {
 }
 
 // The price of the first rate that the flight meets, or none if the charge doesn't apply to it.
-pub spec fn Charge.applicable_price(self, leg: Leg) -> Price? {
+internal spec fn Charge.applicable_price(self, leg: Leg) -> Price? {
   opaque
   if not @is_allowed_at_stop(leg) { return none }
   first = try @rates.find_where(rate => rate.is_met_by(leg))
@@ -70,12 +70,12 @@ pub spec fn Charge.applicable_price(self, leg: Leg) -> Price? {
 }
 
 // Whether the passenger is too young for the charge on `start`, or in a category that it exempts.
-pub spec fn Charge.is_waived_for(self, passenger: Passenger, start: time.Date) -> Bool {
+internal spec fn Charge.is_waived_for(self, passenger: Passenger, start: time.Date) -> Bool {
   (@exempt_under_age is some(age) and passenger.is_under(age, start))
     or any category in @exempt_categories { passenger.categories.has(category) }
 }
 
-pub fn Charge.fits_stop(self, leg: Leg) -> Bool {
+internal fn Charge.fits_stop(self, leg: Leg) -> Bool {
   claim result == @is_allowed_at_stop(leg)
 
   stop = match @on {
@@ -91,7 +91,7 @@ pub fn Charge.fits_stop(self, leg: Leg) -> Bool {
   }
 }
 
-pub fn Rate.covers(self, leg: Leg) -> Bool {
+internal fn Rate.covers(self, leg: Leg) -> Bool {
   claim result == @is_met_by(leg)
 
   route: Route = if leg.from.country == leg.to.country { :domestic } else { :international }
@@ -102,7 +102,7 @@ pub fn Rate.covers(self, leg: Leg) -> Bool {
 }
 
 // Returns none if the charge doesn't apply to this flight.
-pub fn Charge.price_on(self, leg: Leg) -> Price? {
+internal fn Charge.price_on(self, leg: Leg) -> Price? {
   claim result == @applicable_price(leg)
 
   // A passenger who's only changing planes doesn't pay a charge that exempts connections.
@@ -116,7 +116,7 @@ pub fn Charge.price_on(self, leg: Leg) -> Price? {
 }
 
 // Whether this passenger is let off the charge, on a journey that starts on `start`.
-pub fn Charge.exempts(self, passenger: Passenger, start: time.Date) -> Bool {
+internal fn Charge.exempts(self, passenger: Passenger, start: time.Date) -> Bool {
   claim result == @is_waived_for(passenger, start)
 
   is_child = @exempt_under_age is some(age) and passenger.age_on(start) < age
@@ -124,6 +124,6 @@ pub fn Charge.exempts(self, passenger: Passenger, start: time.Date) -> Bool {
 }
 
 // Whether a passenger who has paid the charge this often on a journey has reached its limit.
-pub fn Charge.is_used_up(self, times_paid: Int) -> Bool {
+internal fn Charge.is_used_up(self, times_paid: Int) -> Bool {
   @max_per_journey is some(limit) and times_paid >= limit
 }

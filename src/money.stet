@@ -36,7 +36,7 @@ pub spec fn is_rounded(amount: Int, numerator: Int, denominator: Int, currency: 
 }
 
 // The one amount that `is_rounded` allows, however large it is.
-pub spec fn Currency.rounded(self, numerator: Int, denominator: Int) -> Int {
+internal spec fn Currency.rounded(self, numerator: Int, denominator: Int) -> Int {
   require numerator >= 0, denominator >= 1
   claim result >= 0 and is_rounded(result, numerator, denominator, self)
 
@@ -78,19 +78,19 @@ fn Currency.round(self, numerator: i128, denominator: Int) -> Amount? {
 }
 
 // A percentage has 4 places.
-pub spec fn Currency.rounded_percent(self, fare: Amount, percent: Percent) -> Int {
+internal spec fn Currency.rounded_percent(self, fare: Amount, percent: Percent) -> Int {
   @rounded(fare * percent.units, 100 * 10_000)
 }
 
 // Returns none if the result is too large for an Amount.
-pub fn Currency.percent_of(self, fare: Amount, percent: Percent) -> Amount? {
+internal fn Currency.percent_of(self, fare: Amount, percent: Percent) -> Amount? {
   claim is_exact_if_it_fits(result, @rounded_percent(fare, percent))
 
   @round(i128(fare) * percent.units, 1_000_000)
 }
 
 // The rounded value in this currency of `amount` in `from`. A rate has 12 places.
-pub spec fn Currency.rounded_conversion(
+internal spec fn Currency.rounded_conversion(
   self,
   amount: Amount,
   from: Currency,
@@ -101,7 +101,7 @@ pub spec fn Currency.rounded_conversion(
 
 // Converts an amount of the currency `from` into this one. Returns none if the result is too large
 // for an Amount.
-pub fn Currency.convert(self, amount: Amount, from: Currency, rate: ExchangeRate) -> Amount? {
+internal fn Currency.convert(self, amount: Amount, from: Currency, rate: ExchangeRate) -> Amount? {
   claim is_exact_if_it_fits(result, @rounded_conversion(amount, from, rate))
 
   @round(i128(amount) * rate.units, 10.pow(12 + from.decimals - @decimals))

@@ -10,14 +10,14 @@ pub data Passenger {
 
 // Whether the passenger's birthday of this age is still to come on `date`. One on February 29 has
 // passed by March 1.
-pub spec fn Passenger.is_under(self, age: Int, date: time.Date) -> Bool {
+internal spec fn Passenger.is_under(self, age: Int, date: time.Date) -> Bool {
   year = @born.year + age
   date.year < year
     or (date.year == year and date.month * 100 + date.day < @born.month * 100 + @born.day)
 }
 
 // The passenger's age in whole years, which is negative before they're born.
-pub fn Passenger.age_on(self, date: time.Date) -> Int {
+internal fn Passenger.age_on(self, date: time.Date) -> Int {
   claim every age: Int { (result < age) == @is_under(age, date) }
 
   years = date.year - @born.year

@@ -1,4 +1,4 @@
-// The library's entry point, which prices a whole booking.
+// Prices a whole booking.
 import json { Json }
 import ./due { Due }
 import ./itinerary { Flight, Stop }

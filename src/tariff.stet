@@ -51,17 +51,17 @@ pub CostError is Shown {
   }
 }
 
-pub spec fn Tables.lists_place(self, place: Text) -> Bool {
+internal spec fn Tables.lists_place(self, place: Text) -> Bool {
   any airport, country in @airports { place == airport or place == country }
 }
 
-pub spec fn Tables.lists_area(self, condition: Area?) -> Bool {
+internal spec fn Tables.lists_area(self, condition: Area?) -> Bool {
   area = condition else return true
   every place in area { @lists_place(place) }
 }
 
 // Whether the tables list every place and currency that the rate names.
-pub spec fn Tables.lists_names_in(self, rate: Rate) -> Bool {
+internal spec fn Tables.lists_names_in(self, rate: Rate) -> Bool {
   @lists_area(rate.from)
     and @lists_area(rate.to)
     and if rate.price is :fixed(fixed) { @currencies.has(fixed.currency) }
@@ -89,7 +89,7 @@ fn check_area(code: Str, condition: Area?, known: Set<Text>) {
   }
 }
 
-pub fn Tariff.new(take tables: Tables) -> Tariff {
+pub fn Tariff.new(take tables: Tables) -> Tariff fails TablesError {
   claim if succeeds { identical(result.tables, old tables) }
   claim succeeds == every _, charge in (old tables).charges {
     every rate in charge.rates { (old tables).lists_names_in(rate) }
@@ -111,13 +111,13 @@ pub fn Tariff.new(take tables: Tables) -> Tariff {
   Tariff { tables }
 }
 
-pub fn Tariff.currency(self, code: CurrencyCode) -> Currency {
+internal fn Tariff.currency(self, code: CurrencyCode) -> Currency {
   @tables.currencies.get(code) else fail CostError.unknown_currency(code)
 }
 
 // What `price` comes to on a flight with this fare, in the currency `to`, however large that is.
 // It's none if the tables lack a currency or an exchange rate that it depends on.
-pub spec fn Tariff.expected_cost(self, price: Price, fare: Amount, to: CurrencyCode) -> Int? {
+internal spec fn Tariff.expected_cost(self, price: Price, fare: Amount, to: CurrencyCode) -> Int? {
   opaque
 
   claim (result else 0) >= 0
@@ -145,7 +145,7 @@ fn Tariff.convert(self, fixed: Money, to: CurrencyCode) -> Amount {
 }
 
 // Returns what `price` comes to on a flight with this fare. The fare and the result are in `to`.
-pub fn Tariff.cost(self, price: Price, fare: Amount, to: CurrencyCode) -> Amount {
+internal fn Tariff.cost(self, price: Price, fare: Amount, to: CurrencyCode) -> Amount {
   spec expected = @expected_cost(price, fare, to)
 
   claim succeeds == (expected is some(amount) and amount <= Int.max_value())

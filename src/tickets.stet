@@ -21,14 +21,14 @@ pub data FlightPrice {
 }
 
 // Whether the ticket has the passenger's own fares, and its totals are those plus what it lists.
-pub spec fn Ticket.adds_up(self, passenger: Passenger) -> Bool {
+internal spec fn Ticket.adds_up(self, passenger: Passenger) -> Bool {
   @flights.map(flight => flight.fare) == passenger.fares
     and @flights.all(flight => flight.total == flight.fare + flight.charges.values().sum())
     and @total == @flights.sum(flight => flight.total)
 }
 
 // Whether the ticket names this passenger, and the airports of each leg.
-pub spec fn Ticket.is_made_out_to(self, passenger: Passenger, legs: [Leg]) -> Bool {
+internal spec fn Ticket.is_made_out_to(self, passenger: Passenger, legs: [Leg]) -> Bool {
   @passenger == passenger.name and @flights.size == legs.size and every at, flight in @flights {
     flight.from == legs[at].from.airport and flight.to == legs[at].to.airport
   }
@@ -46,7 +46,7 @@ pub spec fn keeps_limits(flights: [FlightPrice], tariff: Tariff) -> Bool {
 }
 
 // Whether the flight is free of every charge that exempts a child of this passenger's age.
-pub spec fn FlightPrice.spares_child(
+internal spec fn FlightPrice.spares_child(
   self,
   tariff: Tariff,
   passenger: Passenger,
@@ -60,7 +60,7 @@ pub spec fn FlightPrice.spares_child(
 }
 
 // Whether the flight is free of every charge that exempts one of this passenger's categories.
-pub spec fn FlightPrice.spares_categories(self, tariff: Tariff, passenger: Passenger) -> Bool {
+internal spec fn FlightPrice.spares_categories(self, tariff: Tariff, passenger: Passenger) -> Bool {
   every code, charge in tariff.tables.charges {
     every category in passenger.categories {
       if charge.exempt_categories.has(category) { not @charges.has(code) }
@@ -80,7 +80,7 @@ pub spec fn spares_connection(inbound: FlightPrice, outbound: FlightPrice, tarif
 
 // Whether this lists all of the charges that are due on the flight `at`, at their cost, and no
 // others.
-pub spec fn FlightPrice.lists_what_is_due(self, due: Due, at: Int) -> Bool {
+internal spec fn FlightPrice.lists_what_is_due(self, due: Due, at: Int) -> Bool {
   (every code, amount in @charges { amount > 0 and due.tariff.tables.charges.has(code) })
     and every code, charge in due.tariff.tables.charges {
       due.amount(charge, at) == some(@charges.get(code) else 0)
