@@ -80,5 +80,7 @@ pub fn price(tariff: Tariff, booking: Booking) -> Breakdown
 // Lays a breakdown out for a person to read. `tariff` has the charges' names, and has to be the one
 // that priced the breakdown.
 pub fn format_receipt(breakdown: Breakdown, tariff: Tariff) -> Text {
+  claim never panics
+
   receipt.format(breakdown, tariff)
 }
