@@ -29,3 +29,5 @@
   due. Any other needs its rate, even if it would round to nothing.
 - An amount or a total above 2^63 - 1 smallest units is refused.
 - A receipt rounds a wait up to a whole minute. The JSON has the exact wait.
+- A receipt takes its amounts from the breakdown, and its charges' names from the tables that it's
+  printed with. A charge that has since left them is listed by its code alone.

@@ -113,6 +113,7 @@ Proved of the steps before and after it:
   otherwise keeps them as they are.
 - A flight's time is read as the instant and the offset that its text gives, to the microsecond.
 - The JSON text that's made from a breakdown means that breakdown.
+- `format_receipt` never panics, whatever breakdown and tables it's given.
 
 **Where the proofs stop.** They show that the code agrees with src/due.stet and the other spec
 functions, which call none of the code that they judge. Whether those say what this page does is for
@@ -123,10 +124,11 @@ Only tested:
 
 - The order of a flight's charges. That and the prices are compared with a plain model, on bookings
   with generated currencies, rounding rules, exchange rates, dates, offsets, ages and categories.
-- Which reason a refusal gives, reading JSON, the receipt, and the command that joins the steps and
-  sets the exit code. These are tested by examples, and damaged JSON is tested not to cause a panic.
+- What a receipt says. Its amounts are read back from generated breakdowns, and the rest is tested by
+  examples.
+- Which reason a refusal gives, reading JSON, and the command that joins the steps and sets the exit
+  code. These are tested by examples, and damaged JSON is tested not to cause a panic.
 
 Checked at run time: the ranges of the input's numbers and the form of its codes, as JSON is read.
-`format_receipt` panics if the tariff that it's given lacks one of the breakdown's charges.
 
 test/large.sh prices 500 passengers on 200 flights against 500 charges, which takes about a second.

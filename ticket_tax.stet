@@ -77,8 +77,8 @@ pub fn price(tariff: Tariff, booking: Booking) -> Breakdown
   pricing.price(tariff, booking)
 }
 
-// Lays a breakdown out for a person to read. `tariff` has the charges' names, and has to be the one
-// that priced the breakdown.
+// Lays a breakdown out for a person to read. Only the charges' names come from `tariff`, and a
+// charge that it doesn't have is listed by its code alone.
 pub fn format_receipt(breakdown: Breakdown, tariff: Tariff) -> Text {
   claim never panics
 

@@ -20,18 +20,23 @@ fn describe_stop(stop: Stop) -> Text {
   "{stop.kind.name} of {minutes / 60}h {(minutes % 60).zero_pad(2)}m"
 }
 
+// A site may print a saved breakdown after one of its charges has left the tables.
+fn describe_charge(code: Str, tariff: Tariff) -> Text {
+  charge = tariff.tables.charges.get(code) else return code
+  "{code} {charge.name}"
+}
+
 fn flight_rows(flight: FlightPrice, tariff: Tariff, decimals: Decimals) -> List<Row> {
   var rows = List<Row>()
   rows.push(["  {flight.from} to {flight.to}, base fare", format_amount(flight.fare, decimals)])
   for code, amount in flight.charges {
-    charge = tariff.tables.charges.get(code) else panic("the breakdown came from another tariff")
-    rows.push(["    {code} {charge.name}", format_amount(amount, decimals)])
+    rows.push(["    {describe_charge(code, tariff)}", format_amount(amount, decimals)])
   }
 
   rows
 }
 
-// `tariff` has the charges' names, and has to be the one that priced the breakdown.
+// Only the charges' names come from `tariff`.
 pub fn format(breakdown: Breakdown, tariff: Tariff) -> Text {
   decimals = breakdown.decimals
   var rows = List<Row>()
