@@ -138,6 +138,17 @@ test "a booking with a mistake gets a message and no price" with scenarios {
   })
 }
 
+test "a misspelled field in a booking is refused, and doesn't cost an exemption" with scenarios {
+  with_tool(() => {
+    as_crew = with_booking_edit(`"Ann",`, `"Ann", "categories": ["crew"],`)
+    expect as_crew.stdout.contains(`"total": 183234`)  // 194,692, less a duty of 11,458.
+    expect_refusal(
+      with_booking_edit(`"Ann",`, `"Ann", "catagories": ["crew"],`),
+      `booking: "passengers[0]": line 9: catagories isn't allowed here. Did you mean categories?`,
+    )
+  })
+}
+
 test "tables with a mistake get a message and no price" with scenarios {
   with_tool(() => {
     expect_refusal(
