@@ -4,9 +4,17 @@
 - **What is a journey?** Here it's the whole itinerary, out and back, and a stopover doesn't start a
   new one. That keeps a limit under the other reading too (each one-way trip), but may collect less.
 - **Is a quick turnaround a connection?** The spec classifies a stop by elapsed time, so here it is:
-  a day trip's stop is a connection if it's short enough, and so is a quick change of airports.
+  a day trip's stop is a connection if it's short enough. With the example's tables, JFK to LHR and
+  back 23 hours later pays no £90 duty. The alternative is that turning back is always a stopover.
+- **Is a change of airports a connection?** Here it is if it's quick, however far apart they are.
+  Landing at JFK and leaving LHR five minutes later is accepted, and pays no duty. The alternative is
+  that a change of country, or any change of airport, is a stopover.
 - **On which day does a child's age count?** Here it's the local date of the first departure, for
   the whole journey. Some authorities go by the date of each flight.
+- **Should the tables list the categories?** Here they don't, so a passenger marked `Crew` and not
+  `crew` pays in full, with no warning. With a list, a misspelled one could be refused.
+- **Should a rate that can never apply be refused?** Here it's accepted, as when an exception of 0 is
+  listed after the general rate, or a `domestic` rate goes from one country to another.
 
 ## Rules that must always hold
 1. A stop is a connection or a stopover by how long I really wait, whatever the local clocks say.

@@ -52,7 +52,8 @@ fn full_price(tables_json: Str, booking_json: Str) -> Int {
 
 A [booking](example/booking.json) has a `currency`, `flights` whose times have their offsets, and
 `passengers`. Each passenger has a `name`, a date when they were `born`, one of their `fares` for
-each flight, and optionally `categories`. A journey is the booking's whole itinerary.
+each flight, and optionally `categories`. A journey is the booking's whole itinerary. Give the first
+departure in its airport's own time and not in UTC, since children's ages go by its date.
 
 The [tables](example/tables.json) have:
 
@@ -61,7 +62,7 @@ The [tables](example/tables.json) have:
 | `airports` | The country of each airport. |
 | `connection_limits` | The longest wait that's still a connection. `domestic_minutes` applies when the flights on both sides stay within one country, and `international_minutes` otherwise. |
 | `currencies` | Each one's `decimals`. Percentages and conversions into it are rounded to a multiple of `round_to` (1 by default), with a `rounding` of `half_up` (the default), `up` or `down`. |
-| `exchange_rates` | By the charge's currency and then the booking's, in whole units, to 12 places. A rate is never inverted or chained. |
+| `exchange_rates` | By the charge's currency and then the booking's, in whole units, to 12 places and up to about 9.2 million. A rate is never inverted or chained. |
 | `charges` | By code, in the order in which they're listed on a ticket. |
 
 A charge appears at most once on a flight. It needs `name`, `on` and `rates`:
@@ -89,7 +90,7 @@ list. NOTES.md has the finer rules, and the open questions.
 Proved of `ticket_tax.price`, for any tables and any booking:
 
 - Each stop is a connection exactly when the time between the two flights' instants is within the
-  limit. Their offsets play no other part.
+  limit, whatever their local clocks say.
 - Each flight of each ticket lists every charge that's due, at its cost, and no other. A charge is
   due if its rule for connections allows it, a rate covers the flight, the passenger isn't exempt,
   earlier flights haven't used up its limit, and it comes to more than nothing. The first rate that
@@ -103,8 +104,8 @@ Proved of `ticket_tax.price`, for any tables and any booking:
   booking's.
 - A booking gets a price exactly when it's valid, the tables can convert each charge that's due, and
   its total is at most 2^63 - 1. It's valid if its currency and airports are listed, it has flights
-  that can be flown in order, and it has passengers, each born by the first day and with one fare for
-  each flight.
+  whose times are in order, and it has passengers, each born by the first day and with one fare for
+  each flight. A flight needn't leave from where the one before it landed.
 - It always ends and never panics, as long as memory doesn't run out.
 
 Proved of the steps before and after it:
@@ -118,7 +119,8 @@ Proved of the steps before and after it:
 **Where the proofs stop.** They show that the code agrees with src/due.stet and the other spec
 functions, which call none of the code that they judge. Whether those say what this page does is for
 a reader and the tests to check. The proofs take the calendar and the meaning of a time's text from
-Stet's standard library, and can't tell whether a site's tables are right.
+Stet's standard library, and can't tell whether a site's tables are right. A misspelled category, or a
+rate that no flight can reach, is accepted and never applies.
 
 Only tested:
 
@@ -132,3 +134,5 @@ Only tested:
 Checked at run time: the ranges of the input's numbers and the form of its codes, as JSON is read.
 
 test/large.sh prices 500 passengers on 200 flights against 500 charges, which takes about a second.
+Each of those names one place. The time grows with passengers × flights × places named in rates: with
+two million places and 6 flights, 9 passengers take under a second, and 300 take about 20 seconds.

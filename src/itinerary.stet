@@ -72,7 +72,7 @@ pub spec fn is_stop_between(
     and (stop.kind is :connection) == is_connection(inbound, outbound, airports, limits)
 }
 
-// Whether there are flights, and one person could take them all in this order.
+// Whether there are flights, and their times are in order. Their airports needn't join up.
 pub spec fn is_in_order(flights: [Flight]) -> Bool {
   flights.size > 0
     and (every flight in flights { flight.departs.instant < flight.arrives.instant })
