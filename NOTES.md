@@ -1,20 +1,7 @@
 # Notes
 
 ## Open questions about the spec
-- **What is a journey?** Here it's the whole itinerary, out and back, and a stopover doesn't start a
-  new one. That keeps a limit under the other reading too (each one-way trip), but may collect less.
-- **Is a quick turnaround a connection?** The spec classifies a stop by elapsed time, so here it is:
-  a day trip's stop is a connection if it's short enough. With the example's tables, JFK to LHR and
-  back 23 hours later pays no £90 duty. The alternative is that turning back is always a stopover.
-- **Is a change of airports a connection?** Here it is if it's quick, however far apart they are.
-  Landing at JFK and leaving LHR five minutes later is accepted, and pays no duty. The alternative is
-  that a change of country, or any change of airport, is a stopover.
-- **On which day does a child's age count?** Here it's the local date of the first departure, for
-  the whole journey. Some authorities go by the date of each flight.
-- **Should the tables list the categories?** Here they don't, so a passenger marked `Crew` and not
-  `crew` pays in full, with no warning. With a list, a misspelled one could be refused.
-- **Should a rate that can never apply be refused?** Here it's accepted, as when an exception of 0 is
-  listed after the general rate, or a `domestic` rate goes from one country to another.
+None.
 
 ## Rules that must always hold
 1. A stop is a connection or a stopover by how long I really wait, whatever the local clocks say.
@@ -24,13 +11,24 @@
 5. The price that I'm shown is the full price. No charge that's due is left out, and if one can't
    be worked out, I get no price at all. A charge that isn't due never keeps me from getting one.
 6. Each charge is rounded once, the way its ticket's currency says, and by less than one step.
+7. I'm treated as connecting exactly when my wait is within the limit, I leave from the country
+   where I landed, and I'm not turning back.
+8. If the tables list their categories, no booking with any other category gets a price.
 
 ## Other rules
+- A journey is the whole itinerary, out and back. Neither a stopover nor a broken connection starts
+  a new one.
+- A child's age counts on the local date of the first departure, for the whole journey.
+- A rate that can never apply is accepted, as when an exception of 0 is listed after the general
+  rate, or a `domestic` rate goes from one country to another.
 - Flights have to be listed in the order they're flown. Each has to arrive after it departs, and
   can't depart before the one before it arrives. A wait of no time at all is a connection.
 - A booking needs a flight and a passenger, and nobody may be born after its first day.
 - A birthday on February 29 comes on March 1 in other years.
-- A passenger's category that no charge names is ignored. Categories are matched exactly.
+- A passenger's category that no charge names is ignored, unless the tables list their categories
+  and leave it out. Categories are matched exactly.
+- Tables whose `categories` is `null` have no list, as if the field were left out.
+- A refusal for unlisted categories names just the first one.
 - Fares are never rounded, and nor is a fixed charge that's already in the booking's currency.
 - A percentage is rounded for each flight and passenger, and not on the sum of the fares.
 - An exchange rate is needed only when a charge in that currency is due. A fixed price of 0 is never
