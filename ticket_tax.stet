@@ -54,6 +54,7 @@ pub type Passenger = passengers.Passenger
 pub type Breakdown = pricing.Breakdown
 pub type Stop = itinerary.Stop
 pub type StopKind = itinerary.StopKind
+pub type BreakReason = itinerary.BreakReason
 pub type Ticket = tickets.Ticket
 pub type FlightPrice = tickets.FlightPrice
 

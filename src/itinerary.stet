@@ -15,7 +15,15 @@ pub data ConnectionLimits {
 }
 
 pub type StopKind = connection | stopover
-pub data Stop { kind: StopKind, wait: time.Seconds }
+
+// Why a wait that's short enough for a connection isn't just a change of planes.
+pub type BreakReason = changing_country | turning_back
+
+pub data Stop {
+  kind: StopKind,  // This goes by the wait alone.
+  wait: time.Seconds,
+  broken_by: BreakReason? = none,  // A stopover is never broken.
+}
 
 Stop is Json { wait as "wait_seconds" }
 
@@ -60,6 +68,29 @@ pub spec fn is_connection(
   elapsed_between(inbound, outbound) <= minutes * 60_000_000
 }
 
+pub spec fn changes_country(inbound: Flight, outbound: Flight, airports: Airports) -> Bool {
+  airports.get(outbound.from) != airports.get(inbound.to)
+}
+
+pub spec fn turns_back(inbound: Flight, outbound: Flight, airports: Airports) -> Bool {
+  was_international = airports.get(inbound.from) != airports.get(inbound.to)
+  outbound.to == inbound.from
+    or (was_international and airports.get(outbound.to) == airports.get(inbound.from))
+}
+
+// The first reason that breaks the connection between two flights. A stopover has none.
+pub spec fn expected_break(
+  inbound: Flight,
+  outbound: Flight,
+  airports: Airports,
+  limits: ConnectionLimits,
+) -> BreakReason? {
+  if not is_connection(inbound, outbound, airports, limits) { return none }
+  if changes_country(inbound, outbound, airports) { return :changing_country }
+  if turns_back(inbound, outbound, airports) { return :turning_back }
+  none
+}
+
 // Whether `stop` is right for the wait between two flights.
 pub spec fn is_stop_between(
   stop: Stop,
@@ -70,6 +101,7 @@ pub spec fn is_stop_between(
 ) -> Bool {
   stop.wait.micros() == elapsed_between(inbound, outbound)
     and (stop.kind is :connection) == is_connection(inbound, outbound, airports, limits)
+    and stop.broken_by == expected_break(inbound, outbound, airports, limits)
 }
 
 // Whether there are flights, and their times are in order. Their airports needn't join up.
@@ -95,6 +127,7 @@ pub spec fn expected_stop(
   Stop {
     kind: if connects { :connection } else { :stopover },
     wait: flights[at].departs.instant - flights[at - 1].arrives.instant,
+    broken_by: expected_break(flights[at - 1], flights[at], airports, limits),
   }
 }
 
@@ -114,6 +147,15 @@ pub spec fn expected_legs(
   })
 }
 
+fn break_reason(inbound: Flight, outbound: Flight, airports: Airports) -> BreakReason? {
+  came_from = airports.get(inbound.from)
+  landed_in = airports.get(inbound.to)
+  if airports.get(outbound.from) != landed_in { return :changing_country }
+  if outbound.to == inbound.from { return :turning_back }
+  if came_from != landed_in and airports.get(outbound.to) == came_from { return :turning_back }
+  none
+}
+
 fn stop_between(
   inbound: Flight,
   outbound: Flight,
@@ -127,7 +169,8 @@ fn stop_between(
   is_domestic = others.all(airport => airports.get(airport) == home)
   minutes = if is_domestic { limits.domestic_minutes } else { limits.international_minutes }
   wait = outbound.departs.instant - inbound.arrives.instant
-  Stop { kind: if wait <= 1m * minutes { :connection } else { :stopover }, wait }
+  if wait > 1m * minutes { return Stop { kind: :stopover, wait } }
+  Stop { kind: :connection, wait, broken_by: break_reason(inbound, outbound, airports) }
 }
 
 fn locate(airport: AirportCode, airports: Airports) -> Place {

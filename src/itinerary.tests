@@ -50,6 +50,58 @@ test "a change of airports is classified by its time too" {
   expect legs_of(flights, airports, limits)[1].stop_before == Stop { kind: :connection, wait: 6h }
 }
 
+type AirportPair = (AirportCode, AirportCode)
+
+// The stop between a flight that lands at 10:00 UTC on March 1, and one that leaves at `departs`.
+fn stop_of(inbound: AirportPair, outbound: AirportPair, departs: Str = "03-01T12:00:00Z") -> Stop {
+  flights = [
+    flight(inbound.0, "03-01T00:00:00Z", inbound.1, "03-01T10:00:00Z"),
+    flight(outbound.0, departs, outbound.1, "12-31T00:00:00Z"),
+  ]
+  legs_of(flights, airports, limits)[0].stop_after else panic("two flights have a stop")
+}
+
+test "flying back to the same airport is turning back" {
+  expect stop_of(("LHR", "EDI"), ("EDI", "LHR")).broken_by == :turning_back
+  expect stop_of(("JFK", "LHR"), ("LHR", "JFK")).broken_by == :turning_back
+  expect stop_of(("EDI", "LHR"), ("LGW", "EDI")).broken_by == :turning_back
+}
+
+test "flying back to the same country is turning back only after an international flight" {
+  expect stop_of(("JFK", "LHR"), ("LHR", "ORD")).broken_by == :turning_back
+  expect stop_of(("LHR", "EDI"), ("EDI", "LGW")).broken_by is none
+}
+
+test "leaving from another country breaks a connection, and comes before turning back" {
+  expect stop_of(("ORD", "JFK"), ("LHR", "EDI")).broken_by == :changing_country
+  expect stop_of(("JFK", "NRT"), ("LHR", "JFK")).broken_by == :changing_country
+}
+
+test "flying onward breaks nothing, even from a distant airport in the same country" {
+  expect stop_of(("JFK", "LHR"), ("LHR", "EDI")).broken_by is none
+  expect stop_of(("LHR", "JFK"), ("LAX", "NRT")).broken_by is none
+}
+
+test "a broken connection has the same limits as any other, and a stopover is never marked" {
+  expect stop_of(("LHR", "EDI"), ("EDI", "LHR"), "03-01T14:00:00Z")
+    == Stop { kind: :connection, wait: 4h, broken_by: :turning_back }
+  expect stop_of(("LHR", "EDI"), ("EDI", "LHR"), "03-01T14:00:01Z")
+    == Stop { kind: :stopover, wait: 4h + 1s }
+  expect stop_of(("ORD", "JFK"), ("LHR", "EDI"), "03-02T10:00:00Z")
+    == Stop { kind: :connection, wait: 24h, broken_by: :changing_country }
+  expect stop_of(("ORD", "JFK"), ("LHR", "EDI"), "03-02T10:00:01Z")
+    == Stop { kind: :stopover, wait: 24h + 1s }
+}
+
+test "a stop's JSON says why it's broken, and only if it is" {
+  expect json.encode(stop_of(("LHR", "EDI"), ("EDI", "LHR")))
+    == `{"kind":"connection","wait_seconds":7200,"broken_by":"turning_back"}`
+  expect json.encode(stop_of(("ORD", "JFK"), ("LHR", "EDI")))
+    == `{"kind":"connection","wait_seconds":7200,"broken_by":"changing_country"}`
+  expect json.encode(stop_of(("JFK", "LHR"), ("LHR", "EDI")))
+    == `{"kind":"connection","wait_seconds":7200}`
+}
+
 test "an itinerary that can't be flown is refused" {
   out = flight("LHR", "03-01T09:00:00Z", "JFK", "03-01T12:00:00-05:00")
   overlapping = flight("JFK", "03-01T16:59:00Z", "ORD", "03-01T19:00:00Z")

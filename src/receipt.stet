@@ -17,7 +17,13 @@ fn format_amount(amount: Amount, decimals: Decimals) -> Text {
 // The wait is rounded up to a minute, so that a stopover never seems to be within the limit.
 fn describe_stop(stop: Stop) -> Text {
   minutes = stop.wait.micros().ceil_div(60_000_000)
-  "{stop.kind.name} of {minutes / 60}h {(minutes % 60).zero_pad(2)}m"
+  reason = match stop.broken_by {
+    none => ""
+    some(:changing_country) => ", changing country"
+    some(:turning_back) => ", turning back"
+  }
+
+  "{stop.kind.name} of {minutes / 60}h {(minutes % 60).zero_pad(2)}m{reason}"
 }
 
 // A site may print a saved breakdown after one of its charges has left the tables.

@@ -20,6 +20,34 @@ test "a charge that has since left the tables is listed by its code" {
     == ["GB Air passenger duty 114.58", "YC 7.20", "Ticket total 1,159.96"]
 }
 
+test "a broken connection's line gives the reason" {
+  expect describe_stop(Stop { kind: :connection, wait: 210m, broken_by: :turning_back })
+    == "connection of 3h 30m, turning back"
+  expect describe_stop(Stop { kind: :connection, wait: 9h, broken_by: :changing_country })
+    == "connection of 9h 00m, changing country"
+}
+
+test "a day trip that was saved before connections could be broken prints as it did" {
+  saved = [
+    `{"currency":"GBP","decimals":2,"stops":[{"kind":"connection","wait_seconds":12600}],`,
+    `"tickets":[{"passenger":"Ann","flights":[`,
+    `{"from":"LHR","to":"EDI","fare":6000,"charges":{"GB":700},"total":6700},`,
+    `{"from":"EDI","to":"LHR","fare":5500,"charges":{},"total":5500}],`,
+    `"total":12200}],"total":12200}`,
+  ].join("")
+  tables = json.decode_strict<Tables>(example_tables)
+  expect lines_of(json.decode_strict<Breakdown>(saved), tables) == [
+    "Ann",
+    "LHR to EDI, base fare 60.00",
+    "GB Air passenger duty 7.00",
+    "(connection of 3h 30m)",
+    "EDI to LHR, base fare 55.00",
+    "Ticket total 122.00",
+    "",
+    "Total in GBP 122.00",
+  ]
+}
+
 // Reads the amount at the end of a line, in the currency's smallest unit.
 fn amount_on(line: Str, decimals: Decimals) -> Int? {
   (whole, fraction) = (try line.words().last()).replace(",", "").cut('.')
