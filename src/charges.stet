@@ -36,8 +36,10 @@ pub type Price = fixed(Money) | percent(Percent)
 
 // Whether the charge's rule for connections lets it apply to this flight.
 internal spec fn Charge.is_allowed_at_stop(self, leg: Leg) -> Bool {
-  connects_before = leg.stop_before is some(before) and before.kind is :connection
-  connects_after = leg.stop_after is some(after) and after.kind is :connection
+  connects_before =
+    leg.stop_before is some(before) and before.kind is :connection and before.broken_by is none
+  connects_after =
+    leg.stop_after is some(after) and after.kind is :connection and after.broken_by is none
   match (@connections, @on) {
     (:charged, _) => true
     (:exempt, :departure) => not connects_before
@@ -83,7 +85,7 @@ internal fn Charge.fits_stop(self, leg: Leg) -> Bool {
     :arrival => leg.stop_after
   }
 
-  is_connecting = stop?.kind == :connection
+  is_connecting = stop?.is_connecting() == true
   match @connections {
     :charged => true
     :exempt => not is_connecting
@@ -107,7 +109,8 @@ internal fn Charge.price_on(self, leg: Leg) -> Price? {
 
   // A passenger who's only changing planes doesn't pay a charge that exempts connections.
   claim if @connections is :exempt and result is not none {
-    (if @on is :departure { leg.stop_before } else { leg.stop_after })?.kind != :connection
+    beside = if @on is :departure { leg.stop_before } else { leg.stop_after }
+    if beside is some(made) { made.kind is :stopover or made.broken_by is not none }
   }
 
   if not @fits_stop(leg) { return none }

@@ -1,5 +1,5 @@
 import ./helpers { airports, flight, limits }
-import ./itinerary
+import ./itinerary { Flight }
 
 // A connection in London, a stopover in New York, and the journey's end in Chicago.
 fn legs() -> List<Leg> {
@@ -26,6 +26,19 @@ test "an arrival charge goes by the stop after the flight" {
   expect applies(Charge { ..fee, on: :arrival }) == [true, true, true]
   expect applies(Charge { ..fee, on: :arrival, connections: :exempt }) == [false, true, true]
   expect applies(Charge { ..fee, on: :arrival, connections: :only }) == [true, false, false]
+}
+
+test "a broken connection counts as a stopover does, on departure and on arrival" {
+  out = flight("JFK", "03-01T19:00:00-05:00", "LHR", "03-02T07:00:00Z")
+  turning_back = flight("LHR", "03-02T11:00:00Z", "JFK", "03-02T19:00:00Z")
+  changing_country = Flight { ..turning_back, from: "NRT", to: "EDI" }
+  trip = itinerary.legs_of([out, each(turning_back, changing_country)], airports, limits)
+  charge = Charge { ..fee, on: each(Event.all) }
+  for leg in trip {
+    expect charge.price_on(leg) is not none
+    expect Charge { ..charge, connections: :exempt }.price_on(leg) is not none
+    expect Charge { ..charge, connections: :only }.price_on(leg) is none
+  }
 }
 
 fn covered(rate: Rate) -> List<Bool> { legs().map(leg => rate.covers(leg)) }

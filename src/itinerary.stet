@@ -27,6 +27,9 @@ pub data Stop {
 
 Stop is Json { wait as "wait_seconds" }
 
+// Whether charges treat the passenger as connecting. A broken connection counts as a stopover does.
+internal fn Stop.is_connecting(self) -> Bool { @kind is :connection and @broken_by is none }
+
 // A flight, with all that the charges need to know about it. The journey's first leg has no stop
 // before it, and its last has none after it.
 pub data Leg { from: Place, to: Place, stop_before: Stop?, stop_after: Stop? }

@@ -184,6 +184,135 @@ test "an exception of 0 in another currency needs no exchange rate" {
   expect breakdown.total == 194_692 - 11_458
 }
 
+// A duty and an entry fee that exempt connections, and a transfer fee that only they pay.
+const transfer_tables: Str = embed "../test/transfer_tables.json"
+
+fn flight_json(from: Str, departs: Str, to: Str, arrives: Str) -> Text {
+  json.object()
+    .text("from", from)
+    .text("to", to)
+    .text("departs", "2027-{departs}")
+    .text("arrives", "2027-{arrives}")
+    .finish()
+}
+
+fn booking_json(flights: [Text], passengers: [Text]) -> Text {
+  json.object()
+    .text("currency", "GBP")
+    .raw_list("flights", flights)
+    .raw_list("passengers", passengers)
+    .finish()
+}
+
+fn expect_receipt(tables: Str, booking: Str, expected: Str) {
+  write_file("edited", tables)
+  expect run_command("--receipt edited -", input: booking)
+    == CommandResult { stdout: expected + "\n" }
+}
+
+// `expected` is the JSON in pieces, without its whitespace.
+fn expect_json(tables: Str, booking: Str, expected: [Str]) {
+  write_file("edited", tables)
+  expect run_command("edited -", input: booking)
+    == CommandResult { stdout: json.pretty(expected.join("")) + "\n" }
+}
+
+test "a day trip pays duty both ways, and is still one journey" with scenarios {
+  with_tool(() => {
+    flights = [
+      flight_json("LHR", "03-01T08:00:00Z", "EDI", "03-01T09:20:00Z"),
+      flight_json("EDI", "03-01T12:50:00Z", "LHR", "03-01T14:10:00Z"),
+    ]
+    passengers: List<Text> = [
+      `{"name": "Ann", "born": "1990-05-17", "fares": [6000, 5500]}`,
+      `{"name": "Kit", "born": "2018-09-30", "fares": [4500, 4000]}`,
+    ]
+    expected = """
+      Ann
+        LHR to EDI, base fare                  60.00
+          GB Air passenger duty                 7.00
+          EN Entry fee                          3.00
+        (connection of 3h 30m, turning back)
+        EDI to LHR, base fare                  55.00
+          GB Air passenger duty                 7.00
+        Ticket total                          132.00
+
+      Kit
+        LHR to EDI, base fare                  45.00
+          EN Entry fee                          3.00
+        (connection of 3h 30m, turning back)
+        EDI to LHR, base fare                  40.00
+        Ticket total                           88.00
+
+      Total in GBP                            220.00
+      """
+    expect_receipt(transfer_tables, booking_json(flights, passengers), expected)
+  })
+}
+
+test "flying back to the same country within a day pays duty" with scenarios {
+  with_tool(() => {
+    flights = [
+      flight_json("JFK", "03-01T19:00:00-05:00", "LHR", "03-02T07:00:00Z"),
+      flight_json("LHR", "03-03T06:00:00Z", "ORD", "03-03T08:45:00-06:00"),
+    ]
+    ann = `{"name": "Ann", "born": "1990-05-17", "fares": [41000, 48500]}`
+    expected = [
+      `{"currency":"GBP","decimals":2,`,
+      `"stops":[{"kind":"connection","wait_seconds":82800,"broken_by":"turning_back"}],`,
+      `"tickets":[{"passenger":"Ann","flights":[`,
+      `{"from":"JFK","to":"LHR","fare":41000,"charges":{"EN":300},"total":41300},`,
+      `{"from":"LHR","to":"ORD","fare":48500,"charges":{"GB":9000},"total":57500}],`,
+      `"total":98800}],"total":98800}`,
+    ]
+    expect_json(transfer_tables, booking_json(flights, [ann]), expected)
+  })
+}
+
+test "leaving from another country pays duty" with scenarios {
+  with_tool(() => {
+    flights = [
+      flight_json("JFK", "03-01T19:00:00-05:00", "CDG", "03-02T08:00:00+01:00"),
+      flight_json("LHR", "03-02T16:00:00Z", "JFK", "03-02T19:00:00-05:00"),
+    ]
+    ann = `{"name": "Ann", "born": "1990-05-17", "fares": [39000, 42000]}`
+    expected = """
+      Ann
+        JFK to CDG, base fare                     390.00
+        (connection of 9h 00m, changing country)
+        LHR to JFK, base fare                     420.00
+          GB Air passenger duty                    90.00
+        Ticket total                              900.00
+
+      Total in GBP                                900.00
+      """
+    expect_receipt(transfer_tables, booking_json(flights, [ann]), expected)
+  })
+}
+
+test "changing airports, and turning back after a stopover, break nothing" with scenarios {
+  with_tool(() => {
+    flights = [
+      flight_json("JFK", "03-01T19:00:00-05:00", "LHR", "03-02T07:00:00Z"),
+      flight_json("LGW", "03-02T12:00:00Z", "CDG", "03-02T14:10:00+01:00"),
+      flight_json("CDG", "03-03T14:11:00+01:00", "LGW", "03-03T14:20:00Z"),
+      flight_json("LGW", "03-03T16:00:00Z", "EDI", "03-03T17:25:00Z"),
+    ]
+    ann = `{"name": "Ann", "born": "1990-05-17", "fares": [41000, 7000, 7500, 5000]}`
+    expected = [
+      `{"currency":"GBP","decimals":2,"stops":[{"kind":"connection","wait_seconds":18000},`,
+      `{"kind":"stopover","wait_seconds":86460},{"kind":"connection","wait_seconds":6000}],`,
+      `"tickets":[{"passenger":"Ann","flights":[`,
+      `{"from":"JFK","to":"LHR","fare":41000,"charges":{},"total":41000},`,
+      `{"from":"LGW","to":"CDG","fare":7000,"charges":{"TF":1200},"total":8200},`,
+      `{"from":"CDG","to":"LGW","fare":7500,"charges":{},"total":7500},`,
+      `{"from":"LGW","to":"EDI","fare":5000,"charges":{"TF":1200,"EN":300},"total":6500}],`,
+      `"total":63200}],"total":63200}`,
+    ]
+    expect_json(transfer_tables, booking_json(flights, [ann]), expected)
+  })
+}
+
 test "a missing file or operand exits with 2" with scenarios {
   with_tool(() => {
     expect run_command("x booking")

@@ -4,7 +4,7 @@
 import time
 import ./charges { Charge, ConnectionRule, Event, Price, Rate, Route }
 import ./helpers { day, fixed, local, tables_with }
-import ./itinerary { Flight }
+import ./itinerary { BreakReason, Flight }
 import ./local_time { LocalTime }
 import ./money { Currency, CurrencyCode, Decimals, ExchangeRate, Percent, Rounding }
 import ./passengers { Passenger }
@@ -17,6 +17,7 @@ table Airport | code: Str | country: Str {
   edinburgh   | "EDI"     | "GB"
   new_york    | "JFK"     | "US"
   chicago     | "ORD"     | "US"
+  tokyo       | "NRT"     | "JP"
 }
 
 table Wait        | minutes: Int {
@@ -139,8 +140,24 @@ fn Traveler.age(self, start: Start) -> Int {
 fn is_connection(hops: [Hop], at: Int) -> Bool {
   if at == 0 or at == hops.size { return false }
   airports = [hops[at - 1].from, hops[at - 1].to, hops[at].from, hops[at].to]
-  countries = Set.of(airports.map(airport => airport.code is "LHR" | "EDI"))
+  countries = Set.of(airports.map(airport => "{airport.country}"))
   hops[at].wait_before.minutes <= if countries.size == 1 { 240 } else { 1440 }
+}
+
+// Each reason that breaks a connection before the flight `at`, in order.
+fn break_reasons(hops: [Hop], at: Int) -> List<BreakReason> {
+  var reasons = List<BreakReason>()
+  if not is_connection(hops, at) { return reasons }
+  (last, next) = (hops[at - 1], hops[at])
+  goes_back = if last.from.country == last.to.country {
+    next.to == last.from
+  } else {
+    next.to.country == last.from.country
+  }
+
+  if next.from.country != last.to.country { reasons.push(:changing_country) }
+  if goes_back { reasons.push(:turning_back) }
+  reasons
 }
 
 fn is_within(airport: Airport, region: Region?) -> Bool {
@@ -206,7 +223,8 @@ fn modeled_costs(
   if Set.of(charge.exempt_categories).has_any(Set.of(traveler.categories)) { return costs }
   if charge.exempt_under is some(age) and traveler.age(start) < age { return costs }
   for at, hop in hops {
-    connects = is_connection(hops, if charge.on is :departure { at } else { at + 1 })
+    next = if charge.on is :departure { at } else { at + 1 }
+    connects = is_connection(hops, next) and break_reasons(hops, next).is_empty()
     if charge.connections == (if connects { :exempt } else { :only }) { continue }
     if charge.limit == costs.count(cost => cost > 0) { break }
     costs[at] = full_cost(charge, hop, traveler.fare(at), market)
@@ -325,6 +343,8 @@ test "a breakdown matches a plain model" (
   expect breakdown.decimals == market.currencies[Int(market.paid_in)].decimals
   expect breakdown.stops.map(stop => stop.kind is :connection)
     == List.filled_by(hops.size - 1, at => is_connection(hops, at + 1))
+  expect breakdown.stops.map(stop => stop.broken_by)
+    == List.filled_by(hops.size - 1, at => copy break_reasons(hops, at + 1).first())
 
   var total = 0
   for index, traveler in travelers {

@@ -172,8 +172,8 @@ pub fn price(tariff: Tariff, booking: Booking) -> Breakdown {
   Breakdown { currency: booking.currency, decimals, stops, tickets: priced, total }
 }
 
-// Nobody pays a charge that exempts their category, or the connection that they're making. These
-// claims don't mention Due, so they'd catch a mistake that it shared with the code.
+// Nobody pays a charge that exempts their category, or the unbroken connection that they're making.
+// These claims don't mention Due, so they'd catch a mistake that it shared with the code.
 pub proof fn exemptions_are_honored(
   tariff: Tariff,
   booking: Booking,
@@ -187,7 +187,9 @@ pub proof fn exemptions_are_honored(
   spec flights = breakdown.tickets[who].flights
 
   claim flights[at].spares_categories(tariff, booking.passengers[who])
-  claim if breakdown.stops.get(at)?.kind == :connection {
+  claim if breakdown.stops.get(at) is some(stop)
+      and stop.kind is :connection
+      and stop.broken_by is none {
     tickets.spares_connection(flights[at], flights[at + 1], tariff)
   }
 
