@@ -41,5 +41,6 @@
       "max_per_journey": 1,
       "rates": [{ "from": ["JFK", "ORD"], "price": { "fixed": { "amount": 450, "currency": "USD" } } }]
     }
-  }
+  },
+  "categories": ["crew"]
 }

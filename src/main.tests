@@ -313,6 +313,33 @@ test "changing airports, and turning back after a stopover, break nothing" with 
   })
 }
 
+fn tables_listing(categories: [Text]) -> Text {
+  transfer_tables.replace(`"charges"`, `"categories": ` + json.encode(categories) + `, "charges"`)
+}
+
+// Each passenger is a name and their categories.
+fn london_to_new_york(passengers: [(Text, List<Text>)]) -> Text {
+  flight = flight_json("LHR", "03-03T09:00:00Z", "JFK", "03-03T12:00:00-05:00")
+  booking_json([flight], passengers.map(((name, categories)) => {
+    json.object()
+      .text("name", name)
+      .text("born", "1990-05-17")
+      .ints("fares", [42_000])
+      .put("categories", categories)
+      .finish()
+  }))
+}
+
+test "tables that exempt an unlisted category get a message and no price" with scenarios {
+  with_tool(() => {
+    write_file("edited", tables_listing([]))
+    expect_refusal(
+      run_command("edited -", input: london_to_new_york([("Ann", [])])),
+      `tables: the charge GB exempts "crew", which isn't a listed category`,
+    )
+  })
+}
+
 test "a missing file or operand exits with 2" with scenarios {
   with_tool(() => {
     expect run_command("x booking")

@@ -14,6 +14,9 @@ pub data Tables {
   exchange_rates: Map<CurrencyCode, Map<CurrencyCode, ExchangeRate>> = Map(),
 
   charges: Map<Text, Charge>,  // By their codes, in the order in which a ticket lists them.
+
+  // All that a charge may exempt, or a passenger be in. Without a list, any category is accepted.
+  categories: List<Text>? = none,
 }
 
 Tables is Json
@@ -24,6 +27,7 @@ pub type Tariff { pub readonly tables: Tables }
 pub type TablesError =
   | unknown_place(charge: Text, place: Text)
   | unknown_currency(charge: Text, currency: CurrencyCode)
+  | unknown_category(charge: Text, category: Text)
 
 pub TablesError is Shown {
   fn text(self) -> Text {
@@ -32,6 +36,8 @@ pub TablesError is Shown {
         "the charge {charge} names {place}, which isn't a listed airport or the country of one"
       :unknown_currency(charge, currency) =>
         "the charge {charge} is in {currency}, which isn't a listed currency"
+      :unknown_category(charge, category) =>
+        "the charge {charge} exempts \"{category}\", which isn't a listed category"
     }
   }
 }
@@ -67,6 +73,12 @@ internal spec fn Tables.lists_names_in(self, rate: Rate) -> Bool {
     and if rate.price is :fixed(fixed) { @currencies.has(fixed.currency) }
 }
 
+// Whether the tables list all of these categories, or else have no list.
+internal spec fn Tables.allows_categories(self, named: [Text]) -> Bool {
+  listed = @categories else return true
+  every category in named { listed.has(category) }
+}
+
 fn Tables.known_places(self) -> Set<Text> {
   claim every place: Text { result.has(place) == @lists_place(place) }
 
@@ -89,10 +101,23 @@ fn check_area(code: Str, condition: Area?, known: Set<Text>) {
   }
 }
 
+// A misspelled category would exempt nobody.
+fn Tables.check_exempt_categories(self) {
+  claim succeeds == every _, charge in @charges { @allows_categories(charge.exempt_categories) }
+
+  listed = Set.of(@categories else return)
+  for code, charge in @charges {
+    for category in charge.exempt_categories {
+      if not listed.has(category) { fail TablesError.unknown_category(code, category) }
+    }
+  }
+}
+
 pub fn Tariff.new(take tables: Tables) -> Tariff fails TablesError {
   claim if succeeds { identical(result.tables, old tables) }
   claim succeeds == every _, charge in (old tables).charges {
-    every rate in charge.rates { (old tables).lists_names_in(rate) }
+    (old tables).allows_categories(charge.exempt_categories)
+      and every rate in charge.rates { (old tables).lists_names_in(rate) }
   }
 
   known_places = tables.known_places()
@@ -108,6 +133,7 @@ pub fn Tariff.new(take tables: Tables) -> Tariff fails TablesError {
     }
   }
 
+  tables.check_exempt_categories()
   Tariff { tables }
 }
 

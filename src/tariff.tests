@@ -12,6 +12,22 @@ test "a rate may only name places and currencies that the tables list" {
   expect with_rate(Rate { price: fixed(100, "EUR") }) fails :unknown_currency("XX", "EUR")
 }
 
+fn with_categories(listed: List<Text>?, exempt_categories: [Text]) -> Tariff {
+  charge = Charge { name: "Fee", on: :departure, exempt_categories, rates: [] }
+  Tariff(Tables { ..tables_with([("XX", charge)]), categories: listed })
+}
+
+test "a charge may only exempt listed categories, even if the list is empty" {
+  expect with_categories(["crew"], ["crew", "Crew"]) fails :unknown_category("XX", "Crew")
+  expect with_categories([], ["crew"]) fails :unknown_category("XX", "crew")
+  _ = with_categories([], [])
+  _ = with_categories(none, ["Crew"])
+}
+
+test "a category may be listed twice, or named by no charge" {
+  _ = with_categories(["crew", "student", "crew"], ["crew"])
+}
+
 test "a price is worked out in the ticket's currency" {
   tariff = Tariff(tables_with([]))
   expect tariff.cost(:percent(7.5), 20_000, "USD") == 1500
