@@ -340,6 +340,54 @@ test "tables that exempt an unlisted category get a message and no price" with s
   })
 }
 
+test "listed categories get a price, whether or not a charge names them" with scenarios {
+  with_tool(() => {
+    booking = london_to_new_york([("Ann", ["crew"]), ("Bo", ["student"])])
+    expected = """
+      Ann
+        LHR to JFK, base fare    420.00
+        Ticket total             420.00
+
+      Bo
+        LHR to JFK, base fare    420.00
+          GB Air passenger duty   90.00
+        Ticket total             510.00
+
+      Total in GBP               930.00
+      """
+    expect_receipt(tables_listing(["crew", "student", "crew"]), booking, expected)
+  })
+}
+
+test "a passenger in an unlisted category gets a message and no price" with scenarios {
+  with_tool(() => {
+    write_file("edited", tables_listing(["crew", "student", "crew"]))
+    booking = london_to_new_york([("Ann", ["crew"]), ("Bo", ["student", "Crew"])])
+    expect_refusal(
+      run_command("--receipt edited -", input: booking),
+      `booking: passenger 2 is marked "Crew", which isn't a listed category`,
+    )
+    expect_refusal(
+      with_booking_edit(`"Ann",`, `"Ann", "categories": ["crew "],`),
+      `booking: passenger 1 is marked "crew ", which isn't a listed category`,
+    )
+  })
+}
+
+test "tables with no list of categories ignore one that no charge names" with scenarios {
+  with_tool(() => {
+    expected = """
+      Bo
+        LHR to JFK, base fare    420.00
+          GB Air passenger duty   90.00
+        Ticket total             510.00
+
+      Total in GBP               510.00
+      """
+    expect_receipt(transfer_tables, london_to_new_york([("Bo", ["Crew"])]), expected)
+  })
+}
+
 test "a missing file or operand exits with 2" with scenarios {
   with_tool(() => {
     expect run_command("x booking")

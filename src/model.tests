@@ -363,3 +363,38 @@ test "a breakdown matches a plain model" (
 
   expect breakdown.total == total
 }
+
+test "a list of categories refuses just what it leaves out, and changes no price" (
+  listed: List<Category>,
+  exempted: [Categories; 2],
+  hops: Hops,
+  start: Start,
+  travelers: Travelers,
+) {
+  var tables = tables_with([])
+  for at, categories in exempted {
+    tables.charges["C{at}"] = Charge {
+      name: "Fee",
+      on: :departure,
+      exempt_categories: categories.map(category => "{category.name}"),
+      rates: [Rate { price: fixed(100, "USD") }],
+    }
+  }
+
+  passengers = travelers.map(traveler => passenger_of(traveler, start.era, hops.size))
+  booking = Booking { currency: "USD", flights: flights_of(hops, start), passengers }
+  without_list = pricing.price(Tariff(tables), booking)
+
+  tables.categories = listed.map(category => "{category.name}")
+  if exempted.any(categories => categories.any(category => not listed.has(category))) {
+    expect Tariff(tables) fails :unknown_category(_, _)
+    return
+  }
+
+  tariff = Tariff(tables)
+  if travelers.any(traveler => traveler.categories.any(category => not listed.has(category))) {
+    expect pricing.price(tariff, booking) fails :unknown_category(_, _)
+  } else {
+    expect pricing.price(tariff, booking) == without_list
+  }
+}

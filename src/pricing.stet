@@ -26,6 +26,7 @@ pub type BookingError =
   | no_passengers
   | wrong_fare_count(passenger: Int)
   | not_born_yet(passenger: Int)
+  | unknown_category(passenger: Int, category: Text)
 
 pub BookingError is Shown {
   fn text(self) -> Text {
@@ -33,6 +34,8 @@ pub BookingError is Shown {
       :no_passengers => "the booking has no passengers"
       :wrong_fare_count(passenger) => "passenger {passenger} needs one fare for each flight"
       :not_born_yet(passenger) => "passenger {passenger} is born after the journey starts"
+      :unknown_category(passenger, category) =>
+        "passenger {passenger} is marked \"{category}\", which isn't a listed category"
     }
   }
 }
@@ -57,12 +60,17 @@ pub spec fn are_valid_passengers(passengers: [Passenger], journey: Journey) -> B
   }
 }
 
+pub spec fn have_allowed_categories(passengers: [Passenger], tariff: Tariff) -> Bool {
+  every passenger in passengers { tariff.tables.allows_categories(passenger.categories) }
+}
+
 // Whether the booking makes sense, whatever its charges are.
 pub spec fn is_valid(tariff: Tariff, booking: Booking) -> Bool {
   tariff.tables.currencies.has(booking.currency)
     and itinerary.is_in_order(booking.flights)
     and itinerary.has_known_airports(booking.flights, tariff.tables.airports)
     and are_valid_passengers(booking.passengers, expected_journey(tariff, booking))
+    and have_allowed_categories(booking.passengers, tariff)
 }
 
 pub spec fn total_due(tariff: Tariff, journey: Journey, passengers: [Passenger]) -> Int {
@@ -84,6 +92,18 @@ fn check_passengers(passengers: [Passenger], journey: Journey) {
 
     // A mistyped year would otherwise earn every child's exemption.
     if passenger.born > journey.start { fail BookingError.not_born_yet(at + 1) }
+  }
+}
+
+// A misspelled category would silently cost a passenger their exemption.
+fn check_categories(passengers: [Passenger], tariff: Tariff) {
+  claim succeeds == have_allowed_categories(passengers, tariff)
+
+  listed = Set.of(tariff.tables.categories else return)
+  for at, passenger in passengers {
+    for category in passenger.categories {
+      if not listed.has(category) { fail BookingError.unknown_category(at + 1, category) }
+    }
   }
 }
 
@@ -157,6 +177,7 @@ pub fn price(tariff: Tariff, booking: Booking) -> Breakdown {
   journey = Journey { currency: booking.currency, start: booking.flights[0].departs.date(), legs }
   prove journey == expected_journey(tariff, booking)
   check_passengers(booking.passengers, journey)
+  check_categories(booking.passengers, tariff)
 
   var priced = List<Ticket>()
   for at, passenger in booking.passengers {

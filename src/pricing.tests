@@ -1,5 +1,6 @@
 import ./charges { Charge, Rate }
 import ./helpers { day, fixed, flight, tables_with }
+import ./tariff { Tables }
 import ./tickets { FlightPrice }
 
 // A connection in London, a stopover in New York, and a flight home.
@@ -112,6 +113,15 @@ test "a category exempts only the passengers who are in it" {
   duty = Charge { ..fee_of(100), exempt_categories: ["crew", "diplomat"] }
   expect paid(duty, Passenger { ..adult(), categories: ["student", "crew"] }) == [none, none, none]
   expect paid(duty, Passenger { ..adult(), categories: ["student"] }) == [100, 100, 100]
+}
+
+test "an empty list of categories allows only passengers who have none" {
+  tariff = Tariff(Tables { ..tables_with([]), categories: [] })
+  booking = Booking { currency: "USD", flights: journey(), passengers: [adult()] }
+  crew = Passenger { ..adult(), categories: ["crew"] }
+  expect price(tariff, booking).total == 60_010
+  with_crew = Booking { ..booking, passengers: [adult(), crew] }
+  expect price(tariff, with_crew) fails BookingError.unknown_category(2, "crew")
 }
 
 test "a passenger has to be born by the first flight" {
