@@ -1,5 +1,6 @@
 // Prices a whole booking.
 import json { Json }
+import ./charges { Charge }
 import ./due { Due }
 import ./itinerary { Flight, Stop }
 import ./money { Amount, CurrencyCode, Decimals }
@@ -117,7 +118,14 @@ pub fn price(tariff: Tariff, booking: Booking) -> Breakdown {
     == (is_valid(tariff, booking)
       and has_a_price(tariff, expected_journey(tariff, booking), booking.passengers))
 
-  // Each stop is classified by the time that really passes.
+  // Nobody is quoted a price for a category that the tables' list leaves out.
+  claim if succeeds and tariff.tables.categories is some(listed) {
+    every passenger in booking.passengers {
+      every category in passenger.categories { listed.has(category) }
+    }
+  }
+
+  // Each stop is classified by the time that really passes, and marked if it's a broken connection.
   claim if succeeds {
     result.stops.size == booking.flights.size - 1 and every at, stop in result.stops {
       itinerary.is_stop_between(
@@ -222,4 +230,44 @@ pub proof fn exemptions_are_honored(
 
   tickets.listed_charges_apply(flights[at], due, at)
   if at + 1 < flights.size { tickets.listed_charges_apply(flights[at + 1], due, at + 1) }
+}
+
+// Someone who flies straight back, or on from another country, isn't changing planes. They never
+// pay a transfer fee for it, and they're let off no duty. The first claim doesn't mention Due, and
+// neither mentions the rule for broken connections.
+pub proof fn is_not_charged_as_a_transfer(
+  tariff: Tariff,
+  booking: Booking,
+  breakdown: Breakdown,
+  who: Size,
+  at: Size,
+) {
+  require price(tariff, booking) returns priced and identical(priced, breakdown)
+  require who < booking.passengers.size, at + 1 < booking.flights.size
+  require booking.flights[at + 1].to == booking.flights[at].from
+    or tariff.tables.airports.get(booking.flights[at + 1].from)
+      != tariff.tables.airports.get(booking.flights[at].to)
+
+  spec flights = breakdown.tickets[who].flights
+  spec due = Due {
+    tariff,
+    journey: expected_journey(tariff, booking),
+    passenger: booking.passengers[who],
+  }
+
+  claim every code, charge in tariff.tables.charges {
+    index = if charge.on is :arrival { at } else { at + 1 }
+    if charge.connections is :only { not flights[index].charges.has(code) }
+  }
+
+  claim every code, charge in tariff.tables.charges {
+    index = if charge.on is :arrival { at } else { at + 1 }
+    if charge.connections is :exempt and charge.max_per_journey is none {
+      due.amount(Charge { ..charge, connections: :charged }, index)
+        == some(flights[index].charges.get(code) else 0)
+    }
+  }
+
+  tickets.listed_charges_apply(flights[at], due, at)
+  tickets.listed_charges_apply(flights[at + 1], due, at + 1)
 }
