@@ -64,6 +64,7 @@ The [tables](example/tables.json) have:
 | `currencies` | Each one's `decimals`. Percentages and conversions into it are rounded to a multiple of `round_to` (1 by default), with a `rounding` of `half_up` (the default), `up` or `down`. |
 | `exchange_rates` | By the charge's currency and then the booking's, in whole units, to 12 places and up to about 9.2 million. A rate is never inverted or chained. |
 | `charges` | By code, in the order in which they're listed on a ticket. |
+| `categories` | Optional. A list of texts, matched exactly. With it, even empty, tables in which a charge exempts another category are refused, and so is a booking in which a passenger has another. |
 
 A charge appears at most once on a flight. It needs `name`, `on` and `rates`:
 
@@ -71,7 +72,7 @@ A charge appears at most once on a flight. It needs `name`, `on` and `rates`:
 |-|-|
 | `name` | What a receipt calls it. |
 | `on` | `departure` or `arrival`: whether `connections` looks at the stop before the flight or after it. |
-| `connections` | `charged` (the default), `exempt` or `only`. The journey's start and end aren't connections. |
+| `connections` | `charged` (the default), `exempt` or `only`. The journey's start and end aren't connections, and a broken connection counts as a stopover. |
 | `exempt_under_age` | A child below this age on the local date of the first departure doesn't pay. |
 | `exempt_categories` | A passenger in any of these doesn't pay. |
 | `max_per_journey` | Each passenger pays it at most this often, on their earliest flights. |
@@ -83,7 +84,27 @@ base fare, to 4 places, or `{"fixed": {"amount": 450, "currency": "USD"}}`. A ch
 nothing isn't listed, and doesn't count toward its limit, so a rate of 0 makes an exception.
 
 Unknown fields are refused, and so are places and currencies that a charge names and the tables don't
-list. NOTES.md has the finer rules, and the open questions.
+list. NOTES.md has the finer rules.
+
+## Broken connections
+
+A stop's `kind` goes by the real wait alone. But a connection is *broken* for the first of these
+reasons that holds:
+
+1. `changing_country`: the next flight leaves from a country other than the one where the flight
+   before it landed.
+2. `turning_back`: the next flight lands at the airport that the flight before it left from. Or the
+   flight before it was international, and the next one lands in the country that it left from.
+
+A charge that's `exempt` for connections applies there, and one that's `only` for them doesn't. In
+the JSON, such a stop has a field like `"broken_by": "turning_back"`, and a receipt says
+`(connection of 3h 30m, turning back)`. A stopover is never marked.
+
+The tables know no distances, so the rule has limits:
+
+- Only the two flights beside the stop are looked at. JFK to LHR to CDG to JFK never turns back.
+- A change of airports within one country breaks nothing, however far apart they are. Landing at JFK
+  and leaving from LAX five minutes later is a connection.
 
 ## What's proved, and what's tested
 
@@ -91,6 +112,9 @@ Proved of `ticket_tax.price`, for any tables and any booking:
 
 - Each stop is a connection exactly when the time between the two flights' instants is within the
   limit, whatever their local clocks say.
+- A connection is marked as broken exactly when it changes country or turns back, with the first of
+  those reasons, and a stopover never is. Charges treat a passenger as connecting exactly at a
+  connection that isn't broken.
 - Each flight of each ticket lists every charge that's due, at its cost, and no other. A charge is
   due if its rule for connections allows it, a rate covers the flight, the passenger isn't exempt,
   earlier flights haven't used up its limit, and it comes to more than nothing. The first rate that
@@ -98,20 +122,24 @@ Proved of `ticket_tax.price`, for any tables and any booking:
 - Each cost is in the booking's currency. It's the table's own amount, or the exact percentage or
   conversion, rounded once by that currency's rule and by less than one step.
 - No ticket lists a charge more often than its `max_per_journey`.
-- Nobody pays a charge that exempts their age, their category or the connection that they're making.
+- Nobody pays a charge that exempts their age, their category or the unbroken connection that
+  they're making.
+- Someone who flies straight back to the same airport, or on from another country, pays no charge at
+  that stop that's only for connections.
 - Each ticket has its passenger's name and fares, and the booking's airports. A flight's fare and
   listed charges equal its total, the flights' totals equal the ticket's, and the tickets' equal the
   booking's.
 - A booking gets a price exactly when it's valid, the tables can convert each charge that's due, and
   its total is at most 2^63 - 1. It's valid if its currency and airports are listed, it has flights
   whose times are in order, and it has passengers, each born by the first day and with one fare for
-  each flight. A flight needn't leave from where the one before it landed.
+  each flight. If the tables list their categories, each passenger's have to be among them. A flight
+  needn't leave from where the one before it landed.
 - It always ends and never panics, as long as memory doesn't run out.
 
 Proved of the steps before and after it:
 
-- `Tariff` refuses tables exactly when a charge names a place or a currency that they don't list, and
-  otherwise keeps them as they are.
+- `Tariff` refuses tables exactly when a charge names a place or a currency that they don't list, or
+  exempts a category that their list leaves out. Otherwise it keeps them as they are.
 - A flight's time is read as the instant and the offset that its text gives, to the microsecond.
 - The JSON text that's made from a breakdown means that breakdown.
 - `format_receipt` never panics, whatever breakdown and tables it's given.
@@ -119,15 +147,15 @@ Proved of the steps before and after it:
 **Where the proofs stop.** They show that the code agrees with src/due.stet and the other spec
 functions, which call none of the code that they judge. Whether those say what this page does is for
 a reader and the tests to check. The proofs take the calendar and the meaning of a time's text from
-Stet's standard library, and can't tell whether a site's tables are right. A misspelled category, or a
-rate that no flight can reach, is accepted and never applies.
+Stet's standard library, and can't tell whether a site's tables are right. A rate that no flight can
+reach is accepted and never applies, and so is a misspelled category if the tables have no list.
 
 Only tested:
 
 - The order of a flight's charges. That and the prices are compared with a plain model, on bookings
   with generated currencies, rounding rules, exchange rates, dates, offsets, ages and categories.
 - What a receipt says. Its amounts are read back from generated breakdowns, and the rest is tested by
-  examples.
+  examples, including a breakdown that was saved before connections could be broken.
 - Which reason a refusal gives, reading JSON, and the command that joins the steps and sets the exit
   code. These are tested by examples, and damaged JSON is tested not to cause a panic.
 
