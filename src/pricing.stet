@@ -183,7 +183,10 @@ pub fn price(tariff: Tariff, booking: Booking) -> Breakdown {
   decimals = tariff.currency(booking.currency).decimals
   legs = itinerary.legs_of(booking.flights, tariff.tables.airports, tariff.tables.connection_limits)
   journey = Journey { currency: booking.currency, start: booking.flights[0].departs.date(), legs }
+
+  // This carries what's proved of each ticket over to the journey that the claims speak of.
   prove journey == expected_journey(tariff, booking)
+
   check_passengers(booking.passengers, journey)
   check_categories(booking.passengers, tariff)
 
