@@ -5,19 +5,27 @@ None.
 
 ## Rules that must always hold
 1. A stop is a connection or a stopover by how long I really wait, whatever the local clocks say.
-2. A charge that's limited per journey is never on my ticket more often than allowed.
+2. No charge is on a trip of mine, or on my journey, more often than allowed, and none is left off
+   for a limit that I haven't reached.
 3. My fares and the charges listed for me add up to my total, in the currency's smallest unit.
 4. I never pay a charge that I'm exempt from, or one that doesn't apply to my flight.
 5. The price that I'm shown is the full price. No charge that's due is left out, and if one can't
    be worked out, I get no price at all. A charge that isn't due never keeps me from getting one.
 6. Each charge is rounded once, the way its ticket's currency says, and by less than one step.
-7. I'm treated as connecting exactly when my wait is within the limit, I leave from the country
-   where I landed, and I'm not turning back.
+7. A charge treats me as connecting exactly when my wait is within its limit (or the tables', if it
+   has none), I leave from the country where I landed, and I'm not turning back.
 8. If the tables list their categories, no booking with any other category gets a price.
+9. Each of my flights is in exactly one trip for each charge, and that trip runs on exactly as long
+   as I'm connecting by that charge's limits.
+10. One charge's own connection times never change another charge, or what my stops are called.
 
 ## Other rules
 - A journey is the whole itinerary, out and back. Neither a stopover nor a broken connection starts
   a new one.
+- Which of a charge's own two connection limits applies at a stop goes by the two flights beside it,
+  as with the tables' limits, and not by whether the whole trip is domestic.
+- A `trip_from`, `trip_to`, `trip_route`, `max_per_trip` or charge's `connection_limits` that's `null`
+  counts as left out.
 - A child's age counts on the local date of the first departure, for the whole journey.
 - A rate that can never apply is accepted, as when an exception of 0 is listed after the general
   rate, or a `domestic` rate goes from one country to another.
