@@ -32,6 +32,24 @@ pub fn flight(from: AirportCode, departs: Str, to: AirportCode, arrives: Str) ->
   Flight { from, to, departs: local(departs), arrives: local(arrives) }
 }
 
+// A flight of two hours from each airport to the next, with these waits between them.
+pub fn flights_through(route: [AirportCode], waits: [Duration]) -> List<Flight> {
+  require route.size == waits.size + 2
+
+  var flights = List<Flight>(), now = local("03-01T06:00:00Z").instant
+  for at in 0..route.size - 1 {
+    if at > 0 { now += 2h + waits[at - 1] }
+    flights.push(Flight {
+      from: route[at],
+      to: route[at + 1],
+      departs: LocalTime { instant: now, offset: 0 },
+      arrives: LocalTime { instant: now + 2h, offset: 0 },
+    })
+  }
+
+  flights
+}
+
 pub fn fixed(amount: Amount, currency: CurrencyCode) -> Price { :fixed(Money { amount, currency }) }
 
 pub fn tables_with(charges: [(Text, Charge)]) -> Tables {

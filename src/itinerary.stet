@@ -30,9 +30,18 @@ Stop is Json { wait as "wait_seconds" }
 // Whether charges treat the passenger as connecting. A broken connection counts as a stopover does.
 internal fn Stop.is_connecting(self) -> Bool { @kind is :connection and @broken_by is none }
 
+// A stop at which the passenger neither changes country nor turns back, however long they wait.
+pub data Transfer { wait: Duration, is_domestic: Bool }
+
 // A flight, with all that the charges need to know about it. The journey's first leg has no stop
 // before it, and its last has none after it.
-pub data Leg { from: Place, to: Place, stop_before: Stop?, stop_after: Stop? }
+pub data Leg {
+  from: Place,
+  to: Place,
+  stop_before: Stop?,
+  stop_after: Stop?,
+  transfer_before: Transfer?,  // This doesn't depend on any limits.
+}
 
 // Flights are numbered from 1.
 pub type ItineraryError =
@@ -57,16 +66,20 @@ pub spec fn elapsed_between(inbound: Flight, outbound: Flight) -> Int {
   outbound.departs.instant.micros() - inbound.arrives.instant.micros()
 }
 
+pub spec fn is_domestic_stop(inbound: Flight, outbound: Flight, airports: Airports) -> Bool {
+  home = airports.get(inbound.from)
+  airports.get(inbound.to) == home
+    and airports.get(outbound.from) == home
+    and airports.get(outbound.to) == home
+}
+
 pub spec fn is_connection(
   inbound: Flight,
   outbound: Flight,
   airports: Airports,
   limits: ConnectionLimits,
 ) -> Bool {
-  home = airports.get(inbound.from)
-  is_domestic = airports.get(inbound.to) == home
-    and airports.get(outbound.from) == home
-    and airports.get(outbound.to) == home
+  is_domestic = is_domestic_stop(inbound, outbound, airports)
   minutes = if is_domestic { limits.domestic_minutes } else { limits.international_minutes }
   elapsed_between(inbound, outbound) <= minutes * 60_000_000
 }
@@ -134,6 +147,17 @@ pub spec fn expected_stop(
   }
 }
 
+// The transfer before the flight `at`, if there is one.
+pub spec fn expected_transfer(flights: [Flight], at: Int, airports: Airports) -> Transfer? {
+  if at <= 0 or at >= flights.size { return none }
+  if changes_country(flights[at - 1], flights[at], airports) { return none }
+  if turns_back(flights[at - 1], flights[at], airports) { return none }
+  Transfer {
+    wait: flights[at].departs.instant - flights[at - 1].arrives.instant,
+    is_domestic: is_domestic_stop(flights[at - 1], flights[at], airports),
+  }
+}
+
 // Each flight's own airports, the countries that the tables give them, and the stops on each side.
 pub spec fn expected_legs(
   flights: [Flight],
@@ -147,6 +171,7 @@ pub spec fn expected_legs(
     to: Place { airport: flights[at].to, country: airports[flights[at].to] },
     stop_before: expected_stop(flights, at, airports, limits),
     stop_after: expected_stop(flights, at + 1, airports, limits),
+    transfer_before: expected_transfer(flights, at, airports),
   })
 }
 
@@ -159,6 +184,16 @@ fn break_reason(inbound: Flight, outbound: Flight, airports: Airports) -> BreakR
   none
 }
 
+fn stays_in_one_country(inbound: Flight, outbound: Flight, airports: Airports) -> Bool {
+  home = airports.get(inbound.from)
+  others = [inbound.to, outbound.from, outbound.to]
+  others.all(airport => airports.get(airport) == home)
+}
+
+internal fn ConnectionLimits.longest_wait(self, is_domestic: Bool) -> Duration {
+  1m * if is_domestic { @domestic_minutes } else { @international_minutes }
+}
+
 fn stop_between(
   inbound: Flight,
   outbound: Flight,
@@ -167,13 +202,23 @@ fn stop_between(
 ) -> Stop {
   claim is_stop_between(result, inbound, outbound, airports, limits)
 
-  home = airports.get(inbound.from)
-  others = [inbound.to, outbound.from, outbound.to]
-  is_domestic = others.all(airport => airports.get(airport) == home)
-  minutes = if is_domestic { limits.domestic_minutes } else { limits.international_minutes }
+  is_domestic = stays_in_one_country(inbound, outbound, airports)
   wait = outbound.departs.instant - inbound.arrives.instant
-  if wait > 1m * minutes { return Stop { kind: :stopover, wait } }
+  if wait > limits.longest_wait(is_domestic) { return Stop { kind: :stopover, wait } }
   Stop { kind: :connection, wait, broken_by: break_reason(inbound, outbound, airports) }
+}
+
+fn transfer_before(flights: [Flight], at: Size, airports: Airports) -> Transfer? {
+  require at < flights.size
+  claim result == expected_transfer(flights, at, airports)
+
+  inbound = try flights.get(at - 1)
+  outbound = flights[at]
+  if break_reason(inbound, outbound, airports) is not none { return none }
+  Transfer {
+    wait: outbound.departs.instant - inbound.arrives.instant,
+    is_domestic: stays_in_one_country(inbound, outbound, airports),
+  }
 }
 
 fn locate(airport: AirportCode, airports: Airports) -> Place {
@@ -226,6 +271,7 @@ pub fn legs_of(flights: [Flight], airports: Airports, limits: ConnectionLimits) 
       to: locate(flight.to, airports),
       stop_before: stops.get(at - 1),
       stop_after: stops.get(at),
+      transfer_before: transfer_before(flights, at, airports),
     })
   }
 

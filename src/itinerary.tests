@@ -38,6 +38,7 @@ test "a flight over the date line may land before it leaves, by the clocks" {
       to: Place { airport: "LAX", country: "US" },
       stop_before: none,
       stop_after: none,
+      transfer_before: none,
     },
   ]
 }

@@ -1,0 +1,66 @@
+// Divides a journey into trips, which are its longest runs of flights with unbroken connections.
+import ./itinerary { ConnectionLimits, Leg }
+
+// `first` and `last` are positions among the journey's legs.
+pub data Trip { first: Size, last: Size, is_domestic: Bool }
+
+// Whether an unbroken connection comes before the flight `at`, by these limits.
+pub spec fn connects_before(legs: [Leg], at: Int, limits: ConnectionLimits) -> Bool {
+  if at <= 0 or at >= legs.size { return false }
+  transfer = legs[at].transfer_before else return false
+  minutes = if transfer.is_domestic {
+    limits.domestic_minutes
+  } else {
+    limits.international_minutes
+  }
+
+  transfer.wait.micros() <= minutes * 60_000_000
+}
+
+// The first flight of the trip that the flight `at` is in.
+pub spec fn first_of_trip(legs: [Leg], at: Int, limits: ConnectionLimits) -> Int {
+  decreases at
+  claim min(0, at) <= result <= at
+
+  if connects_before(legs, at, limits) { first_of_trip(legs, at - 1, limits) } else { at }
+}
+
+pub spec fn last_of_trip(legs: [Leg], at: Int, limits: ConnectionLimits) -> Int {
+  decreases legs.size - at
+  claim at <= result <= max(at, legs.size - 1)
+
+  if connects_before(legs, at + 1, limits) { last_of_trip(legs, at + 1, limits) } else { at }
+}
+
+// The trip that the flight `at` is in.
+pub spec fn expected_trip(legs: [Leg], at: Int, limits: ConnectionLimits) -> Trip {
+  require 0 <= at < legs.size
+
+  first = first_of_trip(legs, at, limits)
+  last = last_of_trip(legs, at, limits)
+  home = legs[first].from.country
+  is_domestic = every index in first..=last {
+    legs[index].from.country == home and legs[index].to.country == home
+  }
+
+  Trip { first, last, is_domestic }
+}
+
+fn continues_trip(leg: Leg, limits: ConnectionLimits) -> Bool {
+  transfer = leg.transfer_before else return false
+  transfer.wait <= limits.longest_wait(transfer.is_domestic)
+}
+
+// Returns the trip that begins with the flight `first`.
+pub fn starting_at(legs: [Leg], first: Size, limits: ConnectionLimits) -> Trip {
+  require first < legs.size
+  proved require not connects_before(legs, first, limits)
+  claim result == expected_trip(legs, first, limits)
+
+  var last = first
+  while last + 1 < legs.size and continues_trip(legs[last + 1], limits) { last += 1 }
+
+  home = legs[first].from.country
+  is_domestic = legs[first..=last].all(leg => leg.from.country == home and leg.to.country == home)
+  Trip { first, last, is_domestic }
+}
