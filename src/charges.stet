@@ -1,14 +1,16 @@
 // A tax or a fee, and the rules for which flights and passengers it applies to.
 import time
-import ./itinerary { Leg }
+import ./itinerary { ConnectionLimits, Leg }
 import ./money { Money, Percent }
 import ./passengers { Passenger }
 import ./places { Area, Place }
+import ./trips { Trip }
 
 pub data Charge {
   name: Text,
   on: Event,
   connections: ConnectionRule = :charged,
+  connection_limits: ConnectionLimits? = none,  // In place of the tables', for this charge alone.
   exempt_under_age: Age? = none,
   exempt_categories: List<Text> = [],
   max_per_journey: Times? = none,  // For each passenger. The earliest flights pay.
@@ -34,12 +36,10 @@ pub type Price = fixed(Money) | percent(Percent)
 // The spec functions here restate README.md's rules for the claims. They mustn't call the code that
 // they judge, or one slip would change both.
 
-// Whether the charge's rule for connections lets it apply to this flight.
-internal spec fn Charge.is_allowed_at_stop(self, leg: Leg) -> Bool {
-  connects_before =
-    leg.stop_before is some(before) and before.kind is :connection and before.broken_by is none
-  connects_after =
-    leg.stop_after is some(after) and after.kind is :connection and after.broken_by is none
+// Whether the charge's rule for connections lets it apply to the flight `at`, which is in `trip`.
+internal spec fn Charge.is_allowed_at_stop(self, at: Int, trip: Trip) -> Bool {
+  connects_before = at != trip.first
+  connects_after = at != trip.last
   match (@connections, @on) {
     (:charged, _) => true
     (:exempt, :departure) => not connects_before
@@ -64,10 +64,13 @@ internal spec fn Rate.is_met_by(self, leg: Leg) -> Bool {
 }
 
 // The price of the first rate that the flight meets, or none if the charge doesn't apply to it.
-internal spec fn Charge.applicable_price(self, leg: Leg) -> Price? {
+internal spec fn Charge.applicable_price(self, legs: [Leg], at: Int, trip: Trip) -> Price? {
   opaque
-  if not @is_allowed_at_stop(leg) { return none }
-  first = try @rates.find_where(rate => rate.is_met_by(leg))
+
+  require trip.first <= at <= trip.last < legs.size
+
+  if not @is_allowed_at_stop(at, trip) { return none }
+  first = try @rates.find_where(rate => rate.is_met_by(legs[at]))
   @rates[first].price
 }
 
@@ -77,15 +80,14 @@ internal spec fn Charge.is_waived_for(self, passenger: Passenger, start: time.Da
     or any category in @exempt_categories { passenger.categories.has(category) }
 }
 
-internal fn Charge.fits_stop(self, leg: Leg) -> Bool {
-  claim result == @is_allowed_at_stop(leg)
+internal fn Charge.fits_stop(self, at: Size, trip: Trip) -> Bool {
+  claim result == @is_allowed_at_stop(at, trip)
 
-  stop = match @on {
-    :departure => leg.stop_before
-    :arrival => leg.stop_after
+  is_connecting = match @on {
+    :departure => at != trip.first
+    :arrival => at != trip.last
   }
 
-  is_connecting = stop?.is_connecting() == true
   match @connections {
     :charged => true
     :exempt => not is_connecting
@@ -103,18 +105,18 @@ internal fn Rate.covers(self, leg: Leg) -> Bool {
   true
 }
 
-// Returns none if the charge doesn't apply to this flight.
-internal fn Charge.price_on(self, leg: Leg) -> Price? {
-  claim result == @applicable_price(leg)
+// Returns none if the charge doesn't apply to the flight `at`, which is in `trip`.
+internal fn Charge.price_on(self, legs: [Leg], at: Size, trip: Trip) -> Price? {
+  require trip.first <= at <= trip.last < legs.size
+  claim result == @applicable_price(legs, at, trip)
 
   // A passenger who's only changing planes doesn't pay a charge that exempts connections.
   claim if @connections is :exempt and result is not none {
-    beside = if @on is :departure { leg.stop_before } else { leg.stop_after }
-    if beside is some(made) { made.kind is :stopover or made.broken_by is not none }
+    at == if @on is :departure { trip.first } else { trip.last }
   }
 
-  if not @fits_stop(leg) { return none }
-  rate = try @rates.first_where(each_rate => each_rate.covers(leg))
+  if not @fits_stop(at, trip) { return none }
+  rate = try @rates.first_where(each_rate => each_rate.covers(legs[at]))
   rate.price
 }
 

@@ -11,7 +11,16 @@ fn legs() -> List<Leg> {
   itinerary.legs_of(flights, airports, limits)
 }
 
-fn applies(charge: Charge) -> List<Bool> { legs().map(leg => charge.price_on(leg) is not none) }
+// The charge's price on each flight.
+fn prices(charge: Charge, journey: [Leg]) -> List<Price?> {
+  var trip = trips.starting_at(journey, 0, limits)
+  List.filled_by(journey.size, at => {
+    if at > trip.last { trip = trips.starting_at(journey, at, limits) }
+    charge.price_on(journey, at, trip)
+  })
+}
+
+fn applies(charge: Charge) -> List<Bool> { prices(charge, legs()).map(price => price is not none) }
 
 const everywhere = Rate { price: :percent(1) }
 const fee = Charge { name: "Fee", on: :departure, rates: [everywhere] }
@@ -32,16 +41,14 @@ test "a broken connection counts as a stopover does, on departure and on arrival
   out = flight("JFK", "03-01T19:00:00-05:00", "LHR", "03-02T07:00:00Z")
   turning_back = flight("LHR", "03-02T11:00:00Z", "JFK", "03-02T19:00:00Z")
   changing_country = Flight { ..turning_back, from: "NRT", to: "EDI" }
-  trip = itinerary.legs_of([out, each(turning_back, changing_country)], airports, limits)
+  journey = itinerary.legs_of([out, each(turning_back, changing_country)], airports, limits)
   charge = Charge { ..fee, on: each(Event.all) }
-  for leg in trip {
-    expect charge.price_on(leg) is not none
-    expect Charge { ..charge, connections: :exempt }.price_on(leg) is not none
-    expect Charge { ..charge, connections: :only }.price_on(leg) is none
-  }
+  expect not prices(charge, journey).has(none)
+  expect not prices(Charge { ..charge, connections: :exempt }, journey).has(none)
+  expect prices(Charge { ..charge, connections: :only }, journey) == [none, none]
 }
 
-fn covered(rate: Rate) -> List<Bool> { legs().map(leg => rate.covers(leg)) }
+fn covered(rate: Rate) -> List<Bool> { applies(Charge { ..fee, rates: [rate] }) }
 
 test "a rate covers the flights that meet all of its conditions" {
   expect covered(Rate { ..everywhere, from: ["GB"] }) == [true, true, false]
@@ -58,5 +65,5 @@ test "the first rate that covers a flight sets its price" {
     rates: [Rate { to: ["GB"], price: :percent(2) }, Rate { from: ["GB"], price: :percent(3) }],
   }
 
-  expect legs().map(leg => banded.price_on(leg)) == [some(:percent(2)), some(:percent(3)), none]
+  expect prices(banded, legs()) == [some(:percent(2)), some(:percent(3)), none]
 }

@@ -4,18 +4,26 @@ import ./charges { Charge }
 import ./passengers { Passenger }
 import ./tariff { Tariff }
 import ./tickets { Journey }
+import ./trips { Trip }
 
 // All that one ticket's price depends on.
 pub spec data Due { tariff: Tariff, journey: Journey, passenger: Passenger }
+
+// The trip that the flight `at` is in, as this charge sees it.
+pub spec fn Due.trip(self, charge: Charge, at: Int) -> Trip {
+  require 0 <= at < @journey.legs.size
+
+  trips.expected_trip(@journey.legs, at, @tariff.expected_limits(charge))
+}
 
 // What the charge would come to on the flight `at`, if it had no limit. It's none if the tables
 // can't say.
 pub spec fn Due.without_limit(self, charge: Charge, at: Int) -> Int? {
   claim (result else 0) >= 0
 
-  leg = @journey.legs.get(at) else return 0
+  if at < 0 or at >= @journey.legs.size { return 0 }
   fare = @passenger.fares.get(at) else return 0
-  price = charge.applicable_price(leg) else return 0
+  price = charge.applicable_price(@journey.legs, at, @trip(charge, at)) else return 0
   if charge.is_waived_for(@passenger, @journey.start) { return 0 }
   @tariff.expected_cost(price, fare, @journey.currency)
 }

@@ -27,20 +27,15 @@ pub data Stop {
 
 Stop is Json { wait as "wait_seconds" }
 
-// Whether charges treat the passenger as connecting. A broken connection counts as a stopover does.
-internal fn Stop.is_connecting(self) -> Bool { @kind is :connection and @broken_by is none }
-
 // A stop at which the passenger neither changes country nor turns back, however long they wait.
 pub data Transfer { wait: Duration, is_domestic: Bool }
 
-// A flight, with all that the charges need to know about it. The journey's first leg has no stop
-// before it, and its last has none after it.
+// A flight, and what comes before it. The journey's first leg has no stop before it.
 pub data Leg {
   from: Place,
   to: Place,
-  stop_before: Stop?,
-  stop_after: Stop?,
-  transfer_before: Transfer?,  // This doesn't depend on any limits.
+  stop_before: Stop?,          // What the breakdown shows, by the tables' limits.
+  transfer_before: Transfer?,  // What the charges go by, each with its own limits.
 }
 
 // Flights are numbered from 1.
@@ -92,6 +87,17 @@ pub spec fn turns_back(inbound: Flight, outbound: Flight, airports: Airports) ->
   was_international = airports.get(inbound.from) != airports.get(inbound.to)
   outbound.to == inbound.from
     or (was_international and airports.get(outbound.to) == airports.get(inbound.from))
+}
+
+pub spec fn is_unbroken_connection(
+  inbound: Flight,
+  outbound: Flight,
+  airports: Airports,
+  limits: ConnectionLimits,
+) -> Bool {
+  is_connection(inbound, outbound, airports, limits)
+    and not changes_country(inbound, outbound, airports)
+    and not turns_back(inbound, outbound, airports)
 }
 
 // The first reason that breaks the connection between two flights. A stopover has none.
@@ -158,7 +164,7 @@ pub spec fn expected_transfer(flights: [Flight], at: Int, airports: Airports) ->
   }
 }
 
-// Each flight's own airports, the countries that the tables give them, and the stops on each side.
+// Each flight's own airports, the countries that the tables give them, and the stop before it.
 pub spec fn expected_legs(
   flights: [Flight],
   airports: Airports,
@@ -170,7 +176,6 @@ pub spec fn expected_legs(
     from: Place { airport: flights[at].from, country: airports[flights[at].from] },
     to: Place { airport: flights[at].to, country: airports[flights[at].to] },
     stop_before: expected_stop(flights, at, airports, limits),
-    stop_after: expected_stop(flights, at + 1, airports, limits),
     transfer_before: expected_transfer(flights, at, airports),
   })
 }
@@ -246,14 +251,10 @@ pub fn legs_of(flights: [Flight], airports: Airports, limits: ConnectionLimits) 
   claim succeeds == (is_in_order(flights) and has_known_airports(flights, airports))
   claim if succeeds { result == expected_legs(flights, airports, limits) }
   claim if succeeds { result.size == flights.size and flights.size > 0 }
-  claim if succeeds {
-    result[0].stop_before is none and result[result.size - 1].stop_after is none
-  }
-
+  claim if succeeds { result[0].stop_before is none }
   claim if succeeds {
     every at in 1..flights.size {
       result[at].stop_before is some(stop)
-        and result[at - 1].stop_after == stop
         and is_stop_between(stop, flights[at - 1], flights[at], airports, limits)
     }
   }
@@ -270,7 +271,6 @@ pub fn legs_of(flights: [Flight], airports: Airports, limits: ConnectionLimits) 
       from: locate(flight.from, airports),
       to: locate(flight.to, airports),
       stop_before: stops.get(at - 1),
-      stop_after: stops.get(at),
       transfer_before: transfer_before(flights, at, airports),
     })
   }

@@ -6,7 +6,7 @@ fn chicago_stop(origin: AirportCode, arrives: Str, departs: Str) -> Stop? {
     flight(origin, "01-01T00:00:00Z", "ORD", arrives),
     flight("ORD", departs, "LAX", "12-31T00:00:00Z"),
   ]
-  legs_of(flights, airports, limits)[0].stop_after
+  legs_of(flights, airports, limits)[1].stop_before
 }
 
 test "a wait of exactly the limit is a connection, and a second more is a stopover" {
@@ -37,7 +37,6 @@ test "a flight over the date line may land before it leaves, by the clocks" {
       from: Place { airport: "NRT", country: "JP" },
       to: Place { airport: "LAX", country: "US" },
       stop_before: none,
-      stop_after: none,
       transfer_before: none,
     },
   ]
@@ -59,7 +58,7 @@ fn stop_of(inbound: AirportPair, outbound: AirportPair, departs: Str = "03-01T12
     flight(inbound.0, "03-01T00:00:00Z", inbound.1, "03-01T10:00:00Z"),
     flight(outbound.0, departs, outbound.1, "12-31T00:00:00Z"),
   ]
-  legs_of(flights, airports, limits)[0].stop_after else panic("two flights have a stop")
+  legs_of(flights, airports, limits)[1].stop_before else panic("two flights have a stop")
 }
 
 test "flying back to the same airport is turning back" {

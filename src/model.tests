@@ -4,7 +4,7 @@
 import time
 import ./charges { Charge, ConnectionRule, Event, Price, Rate, Route }
 import ./helpers { day, fixed, local, tables_with }
-import ./itinerary { BreakReason, Flight }
+import ./itinerary { BreakReason, ConnectionLimits, Flight }
 import ./local_time { LocalTime }
 import ./money { Currency, CurrencyCode, Decimals, ExchangeRate, Percent, Rounding }
 import ./passengers { Passenger }
@@ -27,6 +27,10 @@ table Wait        | minutes: Int {
   one_day         | 1440
   over_one_day    | 1441
 }
+
+data Limits { domestic: Wait, international: Wait }
+
+const tables_limits = Limits { domestic: :four_hours, international: :one_day }
 
 // The days on each side of a year's end and of a leap day, in order.
 table DayOfYear | text: Str {
@@ -114,6 +118,7 @@ data SampleRate { from: Region?, to: Region?, route: Route?, price: SamplePrice 
 data SampleCharge {
   on: Event,
   connections: ConnectionRule,
+  own_limits: Limits?,
   exempt_under: Age?,
   exempt_categories: Categories,
   limit: Small?,
@@ -137,17 +142,18 @@ fn Traveler.age(self, start: Start) -> Int {
 }
 
 // Whether the stop before the flight `at` is a connection. There's none at either end.
-fn is_connection(hops: [Hop], at: Int) -> Bool {
+fn is_connection(hops: [Hop], at: Int, limits: Limits) -> Bool {
   if at == 0 or at == hops.size { return false }
   airports = [hops[at - 1].from, hops[at - 1].to, hops[at].from, hops[at].to]
   countries = Set.of(airports.map(airport => "{airport.country}"))
-  hops[at].wait_before.minutes <= if countries.size == 1 { 240 } else { 1440 }
+  longest = if countries.size == 1 { limits.domestic } else { limits.international }
+  hops[at].wait_before.minutes <= longest.minutes
 }
 
 // Each reason that breaks a connection before the flight `at`, in order.
-fn break_reasons(hops: [Hop], at: Int) -> List<BreakReason> {
+fn break_reasons(hops: [Hop], at: Int, limits: Limits) -> List<BreakReason> {
   var reasons = List<BreakReason>()
-  if not is_connection(hops, at) { return reasons }
+  if not is_connection(hops, at, limits) { return reasons }
   (last, next) = (hops[at - 1], hops[at])
   goes_back = if last.from.country == last.to.country {
     next.to == last.from
@@ -158,6 +164,11 @@ fn break_reasons(hops: [Hop], at: Int) -> List<BreakReason> {
   if next.from.country != last.to.country { reasons.push(:changing_country) }
   if goes_back { reasons.push(:turning_back) }
   reasons
+}
+
+fn SampleCharge.connects_before(self, hops: [Hop], at: Int) -> Bool {
+  limits = @own_limits else tables_limits
+  is_connection(hops, at, limits) and break_reasons(hops, at, limits).is_empty()
 }
 
 fn is_within(airport: Airport, region: Region?) -> Bool {
@@ -224,7 +235,7 @@ fn modeled_costs(
   if charge.exempt_under is some(age) and traveler.age(start) < age { return costs }
   for at, hop in hops {
     next = if charge.on is :departure { at } else { at + 1 }
-    connects = is_connection(hops, next) and break_reasons(hops, next).is_empty()
+    connects = charge.connects_before(hops, next)
     if charge.connections == (if connects { :exempt } else { :only }) { continue }
     if charge.limit == costs.count(cost => cost > 0) { break }
     costs[at] = full_cost(charge, hop, traveler.fare(at), market)
@@ -284,6 +295,10 @@ fn charge_of(sample: SampleCharge) -> Charge {
     name: "Fee",
     on: sample.on,
     connections: sample.connections,
+    connection_limits: sample.own_limits.map(own => ConnectionLimits {
+      domestic_minutes: own.domestic.minutes,
+      international_minutes: own.international.minutes,
+    }),
     exempt_under_age: sample.exempt_under,
     exempt_categories: sample.exempt_categories.map(category => "{category.name}"),
     max_per_journey: sample.limit,
@@ -342,9 +357,9 @@ test "a breakdown matches a plain model" (
   expect breakdown.currency == market.paid_in.code
   expect breakdown.decimals == market.currencies[Int(market.paid_in)].decimals
   expect breakdown.stops.map(stop => stop.kind is :connection)
-    == List.filled_by(hops.size - 1, at => is_connection(hops, at + 1))
+    == List.filled_by(hops.size - 1, at => is_connection(hops, at + 1, tables_limits))
   expect breakdown.stops.map(stop => stop.broken_by)
-    == List.filled_by(hops.size - 1, at => copy break_reasons(hops, at + 1).first())
+    == List.filled_by(hops.size - 1, at => copy break_reasons(hops, at + 1, tables_limits).first())
 
   var total = 0
   for index, traveler in travelers {

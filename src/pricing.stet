@@ -204,6 +204,18 @@ pub fn price(tariff: Tariff, booking: Booking) -> Breakdown {
   Breakdown { currency: booking.currency, decimals, stops, tickets: priced, total }
 }
 
+// Whether an unbroken connection follows the flight `at`, by this charge's limits. This goes by the
+// booking's own flights, and not by its legs or its trips.
+pub spec fn is_connecting_after(tariff: Tariff, booking: Booking, charge: Charge, at: Int) -> Bool {
+  0 <= at < booking.flights.size - 1
+    and itinerary.is_unbroken_connection(
+      booking.flights[at],
+      booking.flights[at + 1],
+      tariff.tables.airports,
+      tariff.expected_limits(charge),
+    )
+}
+
 // Nobody pays a charge that exempts their category, or the unbroken connection that they're making.
 // These claims don't mention Due, so they'd catch a mistake that it shared with the code.
 pub proof fn exemptions_are_honored(
@@ -219,10 +231,10 @@ pub proof fn exemptions_are_honored(
   spec flights = breakdown.tickets[who].flights
 
   claim flights[at].spares_categories(tariff, booking.passengers[who])
-  claim if breakdown.stops.get(at) is some(stop)
-      and stop.kind is :connection
-      and stop.broken_by is none {
-    tickets.spares_connection(flights[at], flights[at + 1], tariff)
+  claim every code, charge in tariff.tables.charges {
+    if charge.connections is :exempt and is_connecting_after(tariff, booking, charge, at) {
+      not flights[if charge.on is :arrival { at } else { at + 1 }].charges.has(code)
+    }
   }
 
   due = Due {

@@ -1,5 +1,6 @@
 import ./charges { Charge, Rate }
 import ./helpers { day, fixed, flight, tables_with }
+import ./itinerary { ConnectionLimits }
 import ./tariff { Tables }
 import ./tickets { FlightPrice }
 
@@ -159,4 +160,13 @@ test "a missing exchange rate stops a price only if the charge is due" {
     "USD",
     "GBP",
   )
+}
+
+test "a charge's own connection limits change neither another charge nor the stops" {
+  duty = Charge { ..fee_of(100), connections: :exempt }
+  shorter = ConnectionLimits { domestic_minutes: 240, international_minutes: 149 }
+  breakdown =
+    priced([("AA", Charge { ..duty, connection_limits: shorter }), ("BB", duty)], [adult()])
+  expect breakdown.tickets[0].flights[1].charges == Map.of_pairs([("AA", 100)])
+  expect breakdown.stops == priced([], [adult()]).stops
 }

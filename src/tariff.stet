@@ -137,6 +137,17 @@ pub fn Tariff.new(take tables: Tables) -> Tariff fails TablesError {
   Tariff { tables }
 }
 
+internal spec fn Tariff.expected_limits(self, charge: Charge) -> ConnectionLimits {
+  if charge.connection_limits is some(own) { own } else { @tables.connection_limits }
+}
+
+// The connection limits that this charge goes by.
+internal fn Tariff.limits_for(self, charge: Charge) -> ConnectionLimits {
+  claim result == @expected_limits(charge)
+
+  charge.connection_limits else @tables.connection_limits
+}
+
 internal fn Tariff.currency(self, code: CurrencyCode) -> Currency {
   @tables.currencies.get(code) else fail CostError.unknown_currency(code)
 }

@@ -1,11 +1,13 @@
 // Prices one passenger's journey.
 import time
+import ./charges { Charge }
 import ./due { Due }
 import ./itinerary { Leg }
 import ./money { Amount, CurrencyCode }
 import ./passengers { Passenger }
 import ./places { AirportCode }
 import ./tariff { CostError, Tariff }
+import ./trips { Trip }
 
 // What all of a booking's tickets have in common. Ages are counted on `start`.
 pub data Journey { currency: CurrencyCode, start: time.Date, legs: List<Leg> }
@@ -68,16 +70,6 @@ internal spec fn FlightPrice.spares_categories(self, tariff: Tariff, passenger: 
   }
 }
 
-// Whether a passenger who changes from one of these flights to the other pays nothing for that
-// arrival or departure, under any charge that exempts connections.
-pub spec fn spares_connection(inbound: FlightPrice, outbound: FlightPrice, tariff: Tariff) -> Bool {
-  every code, charge in tariff.tables.charges {
-    if charge.connections is :exempt {
-      not (if charge.on is :arrival { inbound } else { outbound }).charges.has(code)
-    }
-  }
-}
-
 // Whether this lists all of the charges that are due on the flight `at`, at their cost, and no
 // others.
 internal spec fn FlightPrice.lists_what_is_due(self, due: Due, at: Int) -> Bool {
@@ -91,14 +83,7 @@ pub proof fn listed_charges_apply(flight: FlightPrice, due: Due, at: Int) {
   require 0 <= at < due.journey.legs.size, flight.lists_what_is_due(due, at)
   claim flight.spares_categories(due.tariff, due.passenger)
   claim every code, charge in due.tariff.tables.charges {
-    if flight.charges.has(code) { charge.is_allowed_at_stop(due.journey.legs[at]) }
-  }
-}
-
-// Whether `times_paid` says how often each charge was due before the flight `at`.
-spec fn counts_earlier_flights(times_paid: Map<Text, Int>, due: Due, at: Int) -> Bool {
-  every code, charge in due.tariff.tables.charges {
-    (times_paid.get(code) else 0) == due.times_paid_before(charge, at)
+    if flight.charges.has(code) { charge.is_allowed_at_stop(at, due.trip(charge, at)) }
   }
 }
 
@@ -114,18 +99,66 @@ pub fn total_of(amounts: [Amount]) -> Amount {
   total
 }
 
-// `times_paid` says how many of the passenger's earlier flights list each charge.
+// How far one charge has got along a passenger's journey. Only its latest trip is kept, since a
+// list of trips for each charge would take memory for charges × flights.
+data Tally { trip: Trip, paid_on_journey: Int = 0 }
+
+// Whether the tally has taken in just the flights before `at`.
+spec fn Tally.has_reached(self, due: Due, charge: Charge, at: Int) -> Bool {
+  latest = max(at - 1, 0)
+  latest < due.journey.legs.size
+    and @trip == due.trip(charge, latest)
+    and @paid_on_journey == due.times_paid_before(charge, at)
+}
+
+// Whether there's such a tally for each charge, in the tables' order.
+spec fn have_reached(tallies: [Tally], due: Due, at: Int) -> Bool {
+  tallies.size == due.tariff.tables.charges.size and every index, tally in tallies {
+    tally.has_reached(due, due.tariff.tables.charges.value_at(index), at)
+  }
+}
+
+// Moves on to the flight `at`, and returns what the passenger pays of the charge there.
+fn Tally.charge_flight(
+  edit self,
+  tariff: Tariff,
+  journey: Journey,
+  passenger: Passenger,
+  charge: Charge,
+  at: Size,
+) -> Amount {
+  spec due = Due { tariff, journey, passenger }
+
+  require at < journey.legs.size, passenger.fares.size == journey.legs.size
+  proved require @has_reached(due, charge, at)
+  claim succeeds == (due.amount(charge, at) is some(owed) and owed <= Int.max_value())
+  claim if succeeds { due.amount(charge, at) == some(result) }
+  claim if succeeds { @has_reached(due, charge, at + 1) }
+
+  if at > @trip.last {
+    @trip = trips.starting_at(journey.legs, at, tariff.limits_for(charge))
+  }
+
+  price = charge.price_on(journey.legs, at, @trip) else return 0
+  if charge.exempts(passenger, journey.start) { return 0 }
+  if charge.is_used_up(@paid_on_journey) { return 0 }
+  amount = tariff.cost(price, passenger.fares[at], journey.currency)
+  if amount > 0 { @paid_on_journey += 1 }
+  amount
+}
+
 fn price_flight(
   tariff: Tariff,
   journey: Journey,
   passenger: Passenger,
   at: Size,
-  times_paid: Map<Text, Int>,
+  edit tallies: List<Tally>,
 ) -> FlightPrice {
   spec due = Due { tariff, journey, passenger }
 
   require at < journey.legs.size, passenger.fares.size == journey.legs.size
-  proved require counts_earlier_flights(times_paid, due, at)
+  proved require have_reached(tallies, due, at)
+  claim if succeeds { have_reached(tallies, due, at + 1) }
   claim if succeeds {
     result.fare == passenger.fares[at]
       and result.total == result.fare + result.charges.values().sum()
@@ -142,7 +175,7 @@ fn price_flight(
 
   leg = journey.legs[at]
   fare = passenger.fares[at]
-  var charges = Map<Text, Amount>()
+  var charges = Map<Text, Amount>(), index = 0
   for code, charge in tariff.tables.charges {
     invariant every done, amount in charges {
       amount > 0 and tariff.tables.charges.has(done) and not _rest.has(done)
@@ -157,31 +190,19 @@ fn price_flight(
         + _rest.entry_list().sum(entry => due.amount(entry.value, at) else 0)
       == due.flight_total(at)
 
-    price = charge.price_on(leg) else continue
-    if charge.exempts(passenger, journey.start) { continue }
-    if charge.is_used_up(times_paid.get(code) else 0) { continue }
-    amount = tariff.cost(price, fare, journey.currency)
+    amount = tallies[index].charge_flight(tariff, journey, passenger, charge, at)
     if amount > 0 { charges[code] = amount }
+    index += 1
   }
 
   total = total_of([fare, total_of(charges.values())])
   FlightPrice { from: leg.from.airport, to: leg.to.airport, fare, charges, total }
 }
 
-fn count_charges(edit times_paid: Map<Text, Int>, flight: FlightPrice) {
-  proved require every code: Text { (times_paid.get(code) else 0) < Int.max_value() }
-  claim every code: Text {
-    (times_paid.get(code) else 0)
-      == ((old times_paid).get(code) else 0) + if flight.charges.has(code) { 1 } else { 0 }
-  }
-
-  for code, _ in flight.charges { times_paid.get_or_insert(code, 0) += 1 }
-}
-
 pub fn price_ticket(tariff: Tariff, journey: Journey, passenger: Passenger) -> Ticket {
   spec due = Due { tariff, journey, passenger }
 
-  require passenger.fares.size == journey.legs.size
+  require journey.legs.size > 0, passenger.fares.size == journey.legs.size
   claim succeeds == (due.is_known() and due.total() <= Int.max_value())
   claim if succeeds { result.total == due.total() }
   claim if succeeds { result.is_made_out_to(passenger, journey.legs) }
@@ -195,15 +216,15 @@ pub fn price_ticket(tariff: Tariff, journey: Journey, passenger: Passenger) -> T
     every flight in result.flights { flight.spares_child(tariff, passenger, journey.start) }
   }
 
-  var flights = List<FlightPrice>(), times_paid = Map<Text, Int>()
-  for at in 0..journey.legs.size {
-    invariant every code: Text { (times_paid.get(code) else 0) == times_listed(flights, code) }
-    invariant keeps_limits(flights, tariff)
-    invariant counts_earlier_flights(times_paid, due, at)
+  var tallies = tariff.tables.charges.map((_, charge) => {
+    Tally { trip: trips.starting_at(journey.legs, 0, tariff.limits_for(charge)) }
+  })
 
-    flight = price_flight(tariff, journey, passenger, at, times_paid)
-    count_charges(edit times_paid, flight)
-    flights.push(flight)
+  var flights = List<FlightPrice>()
+  for at in 0..journey.legs.size {
+    invariant have_reached(tallies, due, at)
+
+    flights.push(price_flight(tariff, journey, passenger, at, edit tallies))
   }
 
   total = total_of(flights.map(flight => flight.total))
