@@ -18,7 +18,7 @@
       "exempt_under_age": 16,
       "exempt_categories": ["crew"],
       "rates": [
-        { "from": ["GB"], "route": "domestic", "price": { "fixed": { "amount": 700, "currency": "GBP" } } },
+        { "from": ["GB"], "trip_route": "domestic", "price": { "fixed": { "amount": 700, "currency": "GBP" } } },
         { "from": ["GB"], "price": { "fixed": { "amount": 9000, "currency": "GBP" } } }
       ]
     },

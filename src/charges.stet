@@ -26,7 +26,15 @@ pub type Event = departure | arrival
 pub type ConnectionRule = charged | exempt | only
 
 // A condition that's none holds for every flight.
-pub data Rate { from: Area? = none, to: Area? = none, route: Route? = none, price: Price }
+pub data Rate {
+  from: Area? = none,
+  to: Area? = none,
+  route: Route? = none,
+  trip_from: Area? = none,
+  trip_to: Area? = none,
+  trip_route: Route? = none,
+  price: Price,
+}
 
 pub type Route = domestic | international
 
@@ -54,13 +62,24 @@ pub spec fn is_place_allowed(place: Place, condition: Area?) -> Bool {
   any code in area { code == place.airport or code == place.country }
 }
 
-// Whether the flight meets all of the rate's conditions.
-internal spec fn Rate.is_met_by(self, leg: Leg) -> Bool {
-  is_place_allowed(leg.from, @from) and is_place_allowed(leg.to, @to) and match @route {
+pub spec fn is_route_allowed(is_domestic: Bool, condition: Route?) -> Bool {
+  match condition {
     none => true
-    some(:domestic) => leg.from.country == leg.to.country
-    some(:international) => leg.from.country != leg.to.country
+    some(:domestic) => is_domestic
+    some(:international) => not is_domestic
   }
+}
+
+// Whether the flight `at` and its trip meet all of the rate's conditions.
+internal spec fn Rate.is_met_by(self, legs: [Leg], at: Int, trip: Trip) -> Bool {
+  require trip.first <= at <= trip.last < legs.size
+
+  is_place_allowed(legs[at].from, @from)
+    and is_place_allowed(legs[at].to, @to)
+    and is_route_allowed(legs[at].from.country == legs[at].to.country, @route)
+    and is_place_allowed(legs[trip.first].from, @trip_from)
+    and is_place_allowed(legs[trip.last].to, @trip_to)
+    and is_route_allowed(trip.is_domestic, @trip_route)
 }
 
 // The price of the first rate that the flight meets, or none if the charge doesn't apply to it.
@@ -70,7 +89,7 @@ internal spec fn Charge.applicable_price(self, legs: [Leg], at: Int, trip: Trip)
   require trip.first <= at <= trip.last < legs.size
 
   if not @is_allowed_at_stop(at, trip) { return none }
-  first = try @rates.find_where(rate => rate.is_met_by(legs[at]))
+  first = try @rates.find_where(rate => rate.is_met_by(legs, at, trip))
   @rates[first].price
 }
 
@@ -95,13 +114,22 @@ internal fn Charge.fits_stop(self, at: Size, trip: Trip) -> Bool {
   }
 }
 
-internal fn Rate.covers(self, leg: Leg) -> Bool {
-  claim result == @is_met_by(leg)
+fn Route.matches(self, is_domestic: Bool) -> Bool { (self is :domestic) == is_domestic }
 
-  route: Route = if leg.from.country == leg.to.country { :domestic } else { :international }
-  if @route is some(required) and required != route { return false }
+internal fn Rate.covers(self, legs: [Leg], at: Size, trip: Trip) -> Bool {
+  require trip.first <= at <= trip.last < legs.size
+  claim result == @is_met_by(legs, at, trip)
+
+  leg = legs[at]
+  if @route is some(route) and not route.matches(leg.from.country == leg.to.country) {
+    return false
+  }
+
   if @from is some(area) and not leg.from.is_in(area) { return false }
   if @to is some(area) and not leg.to.is_in(area) { return false }
+  if @trip_route is some(route) and not route.matches(trip.is_domestic) { return false }
+  if @trip_from is some(area) and not legs[trip.first].from.is_in(area) { return false }
+  if @trip_to is some(area) and not legs[trip.last].to.is_in(area) { return false }
   true
 }
 
@@ -116,7 +144,7 @@ internal fn Charge.price_on(self, legs: [Leg], at: Size, trip: Trip) -> Price? {
   }
 
   if not @fits_stop(at, trip) { return none }
-  rate = try @rates.first_where(each_rate => each_rate.covers(legs[at]))
+  rate = try @rates.first_where(each_rate => each_rate.covers(legs, at, trip))
   rate.price
 }
 

@@ -59,6 +59,21 @@ test "a rate covers the flights that meet all of its conditions" {
   expect covered(Rate { ..everywhere, to: ["US"], route: :international }) == [false, true, false]
 }
 
+test "a rate with only trip conditions covers each flight of a matching trip" {
+  expect covered(Rate { ..everywhere, trip_from: ["EDI"] }) == [true, true, false]
+  expect covered(Rate { ..everywhere, trip_from: ["US"] }) == [false, false, true]
+  expect covered(Rate { ..everywhere, trip_to: ["JFK"] }) == [true, true, false]
+  expect covered(Rate { ..everywhere, trip_to: ["GB"] }) == [false, false, false]
+  expect covered(Rate { ..everywhere, trip_route: :domestic }) == [false, false, true]
+  expect covered(Rate { ..everywhere, trip_route: :international }) == [true, true, false]
+}
+
+test "a rate's conditions on the flight and on its trip all have to hold" {
+  feeder = Rate { ..everywhere, route: :domestic, trip_route: :international }
+  expect covered(feeder) == [true, false, false]
+  expect covered(Rate { ..everywhere, from: ["LHR"], trip_to: ["US"] }) == [false, true, false]
+}
+
 test "the first rate that covers a flight sets its price" {
   banded = Charge {
     ..fee,

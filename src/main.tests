@@ -1,5 +1,8 @@
 // These tests run the real main on a simulated machine.
 import server/scenarios { CommandResult, run_command, start_command, write_file }
+import ./helpers { day, flights_through }
+import ./passengers { Passenger }
+import ./places { AirportCode }
 
 const example_tables: Str = embed "../example/tables.json"
 const example_booking: Str = embed "../example/booking.json"
@@ -386,6 +389,23 @@ test "tables with no list of categories ignore one that no charge names" with sc
       """
     expect_receipt(transfer_tables, london_to_new_york([("Bo", ["Crew"])]), expected)
   })
+}
+
+// Ann's booking in pounds, with a fare of 100.00 for each flight.
+fn booking_through(route: [AirportCode], waits: [Duration]) -> Booking {
+  flights = flights_through(route, waits)
+  ann = Passenger { name: "Ann", born: day("1990-05-17"), fares: flights.map(_ => 10_000) }
+  Booking { currency: "GBP", flights, passengers: [ann] }
+}
+
+fn example_duties(booking: Booking) -> List<Int?> {
+  breakdown = ticket_tax.price(read_tariff(example_tables), booking)
+  breakdown.tickets[0].flights.map(flight => flight.charges.get("GB"))
+}
+
+test "the example's lower duty is only for a trip that stays in the country" {
+  expect example_duties(booking_through(["EDI", "LHR", "JFK"], [2h])) == [9000, none]
+  expect example_duties(booking_through(["EDI", "LHR", "JFK"], [25h])) == [700, 9000]
 }
 
 test "a missing file or operand exits with 2" with scenarios {

@@ -113,7 +113,8 @@ type SamplePrice = fixed(Units, Coin) | share_of_fare(Millionths) | eighths_of_f
 
 data Hop { from: Airport, to: Airport, wait_before: Wait, offsets: (time.Offset, time.Offset) }
 data Traveler { year: BirthYear, birthday: DayOfYear, categories: Categories, first_fare: Units }
-data SampleRate { from: Region?, to: Region?, route: Route?, price: SamplePrice }
+data Conditions { from: Region?, to: Region?, route: Route? }
+data SampleRate { flight: Conditions, trip: Conditions?, price: SamplePrice }
 
 data SampleCharge {
   on: Event,
@@ -171,12 +172,26 @@ fn SampleCharge.connects_before(self, hops: [Hop], at: Int) -> Bool {
   is_connection(hops, at, limits) and break_reasons(hops, at, limits).is_empty()
 }
 
+// Each flight's trip is numbered by how many have begun so far.
+fn SampleCharge.trip_numbers(self, hops: [Hop]) -> List<Int> {
+  begins = List.filled_by(hops.size, at => not @connects_before(hops, at))
+  List.filled_by(hops.size, at => begins[..=at].count(is_first => is_first))
+}
+
 fn is_within(airport: Airport, region: Region?) -> Bool {
   match region {
     none => true
     some(:airport(other)) => airport == other
     some(:country_of(other)) => airport.country == other.country
   }
+}
+
+// `run` is one flight, or a whole trip.
+fn Conditions.hold_for(self, run: [Hop]) -> Bool {
+  countries = Set.of(run.flat_map(hop => ["{hop.from.country}", "{hop.to.country}"]))
+  if @route == :domestic and countries.size > 1 { return false }
+  if @route == :international and countries.size == 1 { return false }
+  is_within(run[0].from, @from) and is_within(run[run.size - 1].to, @to)
 }
 
 // Chooses between the multiples of the booking's step on each side of a fraction.
@@ -206,12 +221,10 @@ fn Market.exchange(self, amount: Int, coin: Coin) -> Int {
 }
 
 // What one flight would pay, before any exemption or limit.
-fn full_cost(charge: SampleCharge, hop: Hop, fare: Int, market: Market) -> Int {
+fn full_cost(charge: SampleCharge, hop: Hop, trip: [Hop], fare: Int, market: Market) -> Int {
   for rate in charge.rates {
-    is_domestic = hop.from.country == hop.to.country
-    if rate.route == :domestic and not is_domestic { continue }
-    if rate.route == :international and is_domestic { continue }
-    if not is_within(hop.from, rate.from) or not is_within(hop.to, rate.to) { continue }
+    if not rate.flight.hold_for([hop]) { continue }
+    if rate.trip is some(conditions) and not conditions.hold_for(trip) { continue }
     return match rate.price {
       :fixed(amount, coin) => market.exchange(amount, coin)
       :share_of_fare(millionths) => market.round(fare * millionths, 1_000_000)
@@ -233,12 +246,15 @@ fn modeled_costs(
   var costs = List.filled(hops.size, 0)
   if Set.of(charge.exempt_categories).has_any(Set.of(traveler.categories)) { return costs }
   if charge.exempt_under is some(age) and traveler.age(start) < age { return costs }
+  numbers = charge.trip_numbers(hops)
+  positions = List.filled_by(hops.size, at => at)
   for at, hop in hops {
+    trip = positions.filter(other => numbers[other] == numbers[at])
     next = if charge.on is :departure { at } else { at + 1 }
     connects = charge.connects_before(hops, next)
     if charge.connections == (if connects { :exempt } else { :only }) { continue }
     if charge.limit == costs.count(cost => cost > 0) { break }
-    costs[at] = full_cost(charge, hop, traveler.fare(at), market)
+    costs[at] = full_cost(charge, hop, trip.map(other => hops[other]), traveler.fare(at), market)
   }
 
   costs
@@ -287,7 +303,15 @@ fn rate_of(sample: SampleRate) -> Rate {
     :eighths_of_fare(eighths) => :percent(Percent.units(eighths * 125_000))
   }
 
-  Rate { from: area_of(sample.from), to: area_of(sample.to), route: sample.route, price }
+  Rate {
+    from: area_of(sample.flight.from),
+    to: area_of(sample.flight.to),
+    route: sample.flight.route,
+    trip_from: area_of(sample.trip?.from),
+    trip_to: area_of(sample.trip?.to),
+    trip_route: sample.trip?.route,
+    price,
+  }
 }
 
 fn charge_of(sample: SampleCharge) -> Charge {

@@ -70,6 +70,8 @@ internal spec fn Tables.lists_area(self, condition: Area?) -> Bool {
 internal spec fn Tables.lists_names_in(self, rate: Rate) -> Bool {
   @lists_area(rate.from)
     and @lists_area(rate.to)
+    and @lists_area(rate.trip_from)
+    and @lists_area(rate.trip_to)
     and if rate.price is :fixed(fixed) { @currencies.has(fixed.currency) }
 }
 
@@ -127,6 +129,8 @@ pub fn Tariff.new(take tables: Tables) -> Tariff fails TablesError {
 
       check_area(code, rate.from, known_places)
       check_area(code, rate.to, known_places)
+      check_area(code, rate.trip_from, known_places)
+      check_area(code, rate.trip_to, known_places)
       if rate.price is :fixed(fixed) and not tables.currencies.has(fixed.currency) {
         fail TablesError.unknown_currency(code, fixed.currency)
       }

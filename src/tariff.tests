@@ -9,6 +9,9 @@ test "a rate may only name places and currencies that the tables list" {
   _ = with_rate(Rate { from: ["GB", "JFK"], to: ["JP"], price })
   expect with_rate(Rate { from: ["GB", "UK"], price }) fails :unknown_place("XX", "UK")
   expect with_rate(Rate { to: ["JKF"], price }) fails :unknown_place("XX", "JKF")
+  _ = with_rate(Rate { trip_from: ["GB", "JFK"], trip_to: ["JP"], price })
+  expect with_rate(Rate { trip_from: ["GB", "UK"], price }) fails :unknown_place("XX", "UK")
+  expect with_rate(Rate { trip_to: ["USA"], price }) fails :unknown_place("XX", "USA")
   expect with_rate(Rate { price: fixed(100, "EUR") }) fails :unknown_currency("XX", "EUR")
 }
 
