@@ -14,7 +14,8 @@ pub data Charge {
   exempt_under_age: Age? = none,
   exempt_categories: List<Text> = [],
   max_per_journey: Times? = none,  // For each passenger. The earliest flights pay.
-  rates: List<Rate>,               // The first one that covers a flight sets the price.
+  max_per_trip: Times? = none,  // The same, for each trip. A flight pays only within both limits.
+  rates: List<Rate>,  // The first one that covers a flight sets the price.
 }
 
 pub type Age = Int where it >= 0
@@ -99,6 +100,12 @@ internal spec fn Charge.is_waived_for(self, passenger: Passenger, start: time.Da
     or any category in @exempt_categories { passenger.categories.has(category) }
 }
 
+// Whether both limits allow one more payment, after this many.
+internal spec fn Charge.has_room(self, on_trip: Int, on_journey: Int) -> Bool {
+  (if @max_per_trip is some(per_trip) { on_trip < per_trip })
+    and if @max_per_journey is some(per_journey) { on_journey < per_journey }
+}
+
 internal fn Charge.fits_stop(self, at: Size, trip: Trip) -> Bool {
   claim result == @is_allowed_at_stop(at, trip)
 
@@ -156,7 +163,8 @@ internal fn Charge.exempts(self, passenger: Passenger, start: time.Date) -> Bool
   is_child or passenger.categories.any(category => @exempt_categories.has(category))
 }
 
-// Whether a passenger who has paid the charge this often on a journey has reached its limit.
-internal fn Charge.is_used_up(self, times_paid: Int) -> Bool {
-  @max_per_journey is some(limit) and times_paid >= limit
+// Whether a passenger who has paid the charge this often has reached either of its limits.
+internal fn Charge.is_used_up(self, paid_on_trip: Int, paid_on_journey: Int) -> Bool {
+  (@max_per_trip is some(per_trip) and paid_on_trip >= per_trip)
+    or (@max_per_journey is some(per_journey) and paid_on_journey >= per_journey)
 }

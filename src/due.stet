@@ -16,6 +16,10 @@ pub spec fn Due.trip(self, charge: Charge, at: Int) -> Trip {
   trips.expected_trip(@journey.legs, at, @tariff.expected_limits(charge))
 }
 
+pub spec fn Due.first_of_trip(self, charge: Charge, at: Int) -> Int {
+  trips.first_of_trip(@journey.legs, at, @tariff.expected_limits(charge))
+}
+
 // What the charge would come to on the flight `at`, if it had no limit. It's none if the tables
 // can't say.
 pub spec fn Due.without_limit(self, charge: Charge, at: Int) -> Int? {
@@ -28,22 +32,26 @@ pub spec fn Due.without_limit(self, charge: Charge, at: Int) -> Int? {
   @tariff.expected_cost(price, fare, @journey.currency)
 }
 
-// How many flights before `at` would pay the charge, if it had no limit.
-pub spec fn Due.earlier_times(self, charge: Charge, at: Int) -> Int {
-  range_list(0, at).count(earlier => @without_limit(charge, earlier) != 0)
-}
-
-// How many of those do pay it.
+// How many flights before `at` pay the charge. One that either limit spares isn't counted.
 pub spec fn Due.times_paid_before(self, charge: Charge, at: Int) -> Int {
-  times = @earlier_times(charge, at)
-  min(times, charge.max_per_journey else times)
+  decreases at
+  claim 0 <= result <= max(at, 0)
+
+  if at <= 0 { return 0 }
+  previous = at - 1
+  on_journey = @times_paid_before(charge, previous)
+  on_trip = on_journey - @times_paid_before(charge, @first_of_trip(charge, previous))
+  pays = charge.has_room(on_trip, on_journey) and @without_limit(charge, previous) != 0
+  if pays { on_journey + 1 } else { on_journey }
 }
 
 // What's due of the charge on the flight `at`. It's none if the tables can't say.
 pub spec fn Due.amount(self, charge: Charge, at: Int) -> Int? {
   claim (result else 0) >= 0
 
-  if charge.max_per_journey is some(limit) and @earlier_times(charge, at) >= limit { return 0 }
+  on_journey = @times_paid_before(charge, at)
+  on_trip = on_journey - @times_paid_before(charge, @first_of_trip(charge, at))
+  if not charge.has_room(on_trip, on_journey) { return 0 }
   @without_limit(charge, at)
 }
 

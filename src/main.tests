@@ -163,7 +163,7 @@ test "tables with a mistake get a message and no price" with scenarios {
       "tables: the charge GB names UK, which isn't a listed airport or the country of one",
     )
     expect_refusal(
-      with_tables_edit("max_per_journey", "max_per_trip"),
+      with_tables_edit("max_per_journey", "max_per_tour"),
       `tables: "charges.*": line 41: the name at column 7 isn't allowed here. `
         + "Did you mean max_per_journey?",
     )

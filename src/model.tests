@@ -123,6 +123,7 @@ data SampleCharge {
   exempt_under: Age?,
   exempt_categories: Categories,
   limit: Small?,
+  trip_limit: Small?,
   rates: List<SampleRate>,
 }
 
@@ -254,6 +255,7 @@ fn modeled_costs(
     connects = charge.connects_before(hops, next)
     if charge.connections == (if connects { :exempt } else { :only }) { continue }
     if charge.limit == costs.count(cost => cost > 0) { break }
+    if charge.trip_limit == trip.count(other => costs[other] > 0) { continue }
     costs[at] = full_cost(charge, hop, trip.map(other => hops[other]), traveler.fare(at), market)
   }
 
@@ -326,6 +328,7 @@ fn charge_of(sample: SampleCharge) -> Charge {
     exempt_under_age: sample.exempt_under,
     exempt_categories: sample.exempt_categories.map(category => "{category.name}"),
     max_per_journey: sample.limit,
+    max_per_trip: sample.trip_limit,
     rates: sample.rates.map(rate => rate_of(rate)),
   }
 }

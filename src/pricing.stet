@@ -277,8 +277,10 @@ pub proof fn is_not_charged_as_a_transfer(
 
   claim every code, charge in tariff.tables.charges {
     index = if charge.on is :arrival { at } else { at + 1 }
-    if charge.connections is :exempt and charge.max_per_journey is none {
-      due.amount(Charge { ..charge, connections: :charged }, index)
+    if charge.connections is :exempt
+        and charge.max_per_journey is none
+        and charge.max_per_trip != 0 {
+      due.without_limit(Charge { ..charge, connections: :charged }, index)
         == some(flights[index].charges.get(code) else 0)
     }
   }

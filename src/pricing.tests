@@ -170,3 +170,35 @@ test "a charge's own connection limits change neither another charge nor the sto
   expect breakdown.tickets[0].flights[1].charges == Map.of_pairs([("AA", 100)])
   expect breakdown.stops == priced([], [adult()]).stops
 }
+
+test "a trip's limit falls on its earliest flights, and the next trip renews it" {
+  expect paid(Charge { ..fee_of(100), max_per_trip: 0 }, adult()) == [none, none, none]
+  expect paid(Charge { ..fee_of(100), max_per_trip: 1 }, adult()) == [100, none, 100]
+  expect paid(Charge { ..fee_of(100), max_per_trip: 2 }, adult()) == [100, 100, 100]
+}
+
+test "only a charge that's listed counts toward either limit" {
+  once = Charge { ..fee_of(100), max_per_trip: 1 }
+  expect paid(Charge { ..once, max_per_journey: 2 }, adult()) == [100, none, 100]
+  expect paid(Charge { ..once, max_per_journey: 1 }, adult()) == [100, none, none]
+
+  share = Charge { ..once, rates: [Rate { price: :percent(1) }] }
+  expect paid(share, Passenger { ..adult(), fares: [49, 100, 200] }) == [none, 1, 2]
+}
+
+test "a trip's limit goes by the charge's own connection limits" {
+  longer = ConnectionLimits { domestic_minutes: 0, international_minutes: 101 * 60 }
+  shorter = ConnectionLimits { domestic_minutes: 240, international_minutes: 0 }
+  once = Charge { ..fee_of(100), max_per_trip: 1 }
+  expect paid(Charge { ..once, connection_limits: shorter }, adult()) == [100, 100, 100]
+
+  // The wait in New York is now short enough, but the flight home turns back.
+  expect paid(Charge { ..once, connection_limits: longer }, adult()) == [100, none, 100]
+}
+
+test "a flight that a trip's limit spares needs no exchange rate" {
+  rates = [Rate { from: ["LHR"], price: fixed(500, "JPY") }, Rate { price: fixed(100, "USD") }]
+  charge = Charge { ..fee_of(0), rates }
+  expect paid(charge, adult()) fails :no_exchange_rate("JPY", "USD")
+  expect paid(Charge { ..charge, max_per_trip: 1 }, adult()) == [100, none, 100]
+}

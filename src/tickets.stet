@@ -101,7 +101,7 @@ pub fn total_of(amounts: [Amount]) -> Amount {
 
 // How far one charge has got along a passenger's journey. Only its latest trip is kept, since a
 // list of trips for each charge would take memory for charges × flights.
-data Tally { trip: Trip, paid_on_journey: Int = 0 }
+data Tally { trip: Trip, paid_on_trip: Int = 0, paid_on_journey: Int = 0 }
 
 // Whether the tally has taken in just the flights before `at`.
 spec fn Tally.has_reached(self, due: Due, charge: Charge, at: Int) -> Bool {
@@ -109,6 +109,7 @@ spec fn Tally.has_reached(self, due: Due, charge: Charge, at: Int) -> Bool {
   latest < due.journey.legs.size
     and @trip == due.trip(charge, latest)
     and @paid_on_journey == due.times_paid_before(charge, at)
+    and @paid_on_trip == @paid_on_journey - due.times_paid_before(charge, @trip.first)
 }
 
 // Whether there's such a tally for each charge, in the tables' order.
@@ -137,13 +138,18 @@ fn Tally.charge_flight(
 
   if at > @trip.last {
     @trip = trips.starting_at(journey.legs, at, tariff.limits_for(charge))
+    @paid_on_trip = 0
   }
 
   price = charge.price_on(journey.legs, at, @trip) else return 0
   if charge.exempts(passenger, journey.start) { return 0 }
-  if charge.is_used_up(@paid_on_journey) { return 0 }
+  if charge.is_used_up(@paid_on_trip, @paid_on_journey) { return 0 }
   amount = tariff.cost(price, passenger.fares[at], journey.currency)
-  if amount > 0 { @paid_on_journey += 1 }
+  if amount > 0 {
+    @paid_on_trip += 1
+    @paid_on_journey += 1
+  }
+
   amount
 }
 
