@@ -77,7 +77,7 @@ internal spec fn Rate.is_met_by(self, legs: [Leg], at: Int, trip: Trip) -> Bool 
 
   is_place_allowed(legs[at].from, @from)
     and is_place_allowed(legs[at].to, @to)
-    and is_route_allowed(legs[at].from.country == legs[at].to.country, @route)
+    and is_route_allowed(legs[at].is_domestic, @route)
     and is_place_allowed(legs[trip.first].from, @trip_from)
     and is_place_allowed(legs[trip.last].to, @trip_to)
     and is_route_allowed(trip.is_domestic, @trip_route)
@@ -128,10 +128,7 @@ internal fn Rate.covers(self, legs: [Leg], at: Size, trip: Trip) -> Bool {
   claim result == @is_met_by(legs, at, trip)
 
   leg = legs[at]
-  if @route is some(route) and not route.matches(leg.from.country == leg.to.country) {
-    return false
-  }
-
+  if @route is some(route) and not route.matches(leg.is_domestic) { return false }
   if @from is some(area) and not leg.from.is_in(area) { return false }
   if @to is some(area) and not leg.to.is_in(area) { return false }
   if @trip_route is some(route) and not route.matches(trip.is_domestic) { return false }

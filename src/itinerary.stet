@@ -34,6 +34,7 @@ pub data Transfer { wait: Duration, is_domestic: Bool }
 pub data Leg {
   from: Place,
   to: Place,
+  is_domestic: Bool,
   stop_before: Stop?,          // What the breakdown shows, by the tables' limits.
   transfer_before: Transfer?,  // What the charges go by, each with its own limits.
 }
@@ -175,6 +176,7 @@ pub spec fn expected_legs(
   range_list(0, flights.size).map(at => Leg {
     from: Place { airport: flights[at].from, country: airports[flights[at].from] },
     to: Place { airport: flights[at].to, country: airports[flights[at].to] },
+    is_domestic: airports[flights[at].from] == airports[flights[at].to],
     stop_before: expected_stop(flights, at, airports, limits),
     transfer_before: expected_transfer(flights, at, airports),
   })
@@ -267,9 +269,13 @@ pub fn legs_of(flights: [Flight], airports: Airports, limits: ConnectionLimits) 
 
   var legs = List<Leg>()
   for at, flight in flights {
+    from = locate(flight.from, airports)
+    to = locate(flight.to, airports)
+    is_domestic = from.country == to.country
     legs.push(Leg {
-      from: locate(flight.from, airports),
-      to: locate(flight.to, airports),
+      from,
+      to,
+      is_domestic,
       stop_before: stops.get(at - 1),
       transfer_before: transfer_before(flights, at, airports),
     })

@@ -36,6 +36,7 @@ test "a flight over the date line may land before it leaves, by the clocks" {
     Leg {
       from: Place { airport: "NRT", country: "JP" },
       to: Place { airport: "LAX", country: "US" },
+      is_domestic: false,
       stop_before: none,
       transfer_before: none,
     },

@@ -38,12 +38,7 @@ pub spec fn expected_trip(legs: [Leg], at: Int, limits: ConnectionLimits) -> Tri
 
   first = first_of_trip(legs, at, limits)
   last = last_of_trip(legs, at, limits)
-  home = legs[first].from.country
-  is_domestic = every index in first..=last {
-    legs[index].from.country == home and legs[index].to.country == home
-  }
-
-  Trip { first, last, is_domestic }
+  Trip { first, last, is_domestic: every index in first..=last { legs[index].is_domestic } }
 }
 
 fn continues_trip(leg: Leg, limits: ConnectionLimits) -> Bool {
@@ -51,16 +46,18 @@ fn continues_trip(leg: Leg, limits: ConnectionLimits) -> Bool {
   transfer.wait <= limits.longest_wait(transfer.is_domestic)
 }
 
-// Returns the trip that begins with the flight `first`.
-pub fn starting_at(legs: [Leg], first: Size, limits: ConnectionLimits) -> Trip {
+// Returns the trip that begins with the flight `first`. It's inline because a journey of stopovers
+// calls it for every passenger, flight and charge.
+pub inline fn starting_at(legs: [Leg], first: Size, limits: ConnectionLimits) -> Trip {
   require first < legs.size
   proved require not connects_before(legs, first, limits)
   claim result == expected_trip(legs, first, limits)
 
-  var last = first
-  while last + 1 < legs.size and continues_trip(legs[last + 1], limits) { last += 1 }
+  var last = first, is_domestic = legs[first].is_domestic
+  while last + 1 < legs.size and continues_trip(legs[last + 1], limits) {
+    last += 1
+    is_domestic = is_domestic and legs[last].is_domestic
+  }
 
-  home = legs[first].from.country
-  is_domestic = legs[first..=last].all(leg => leg.from.country == home and leg.to.country == home)
   Trip { first, last, is_domestic }
 }
