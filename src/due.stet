@@ -36,6 +36,7 @@ pub spec fn Due.without_limit(self, charge: Charge, at: Int) -> Int? {
 pub spec fn Due.times_paid_before(self, charge: Charge, at: Int) -> Int {
   decreases at
   claim 0 <= result <= max(at, 0)
+  claim if charge.max_per_journey is some(limit) { result <= limit }
 
   if at <= 0 { return 0 }
   previous = at - 1
@@ -76,4 +77,22 @@ pub spec fn Due.total(self) -> Int {
   claim result >= 0
 
   range_list(0, @journey.legs.size).sum(at => @flight_total(at))
+}
+
+// A charge that exempts connections can fall on only one flight of a trip, so none of the flights
+// from the trip's first to `until` has paid it.
+pub proof fn exempt_charge_is_first_on_trip(due: Due, charge: Charge, at: Int, until: Int) {
+  spec first = due.first_of_trip(charge, at)
+
+  require 0 <= at < due.journey.legs.size, first <= until <= at
+  require charge.connections is :exempt, charge.is_allowed_at_stop(at, due.trip(charge, at))
+  decreases until
+
+  claim due.times_paid_before(charge, until) == due.times_paid_before(charge, first)
+
+  if until > first {
+    trips.is_a_longest_run(due.journey.legs, at, due.tariff.expected_limits(charge))
+    exempt_charge_is_first_on_trip(due, charge, at, until - 1)
+    prove due.without_limit(charge, until - 1) == 0
+  }
 }

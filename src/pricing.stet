@@ -1,7 +1,7 @@
 // Prices a whole booking.
 import json { Json }
 import ./charges { Charge }
-import ./due { Due }
+import ./due { Due, exempt_charge_is_first_on_trip }
 import ./itinerary { Flight, Stop }
 import ./money { Amount, CurrencyCode, Decimals }
 import ./passengers { Passenger }
@@ -287,4 +287,13 @@ pub proof fn is_not_charged_as_a_transfer(
 
   tickets.listed_charges_apply(flights[at], due, at)
   tickets.listed_charges_apply(flights[at + 1], due, at + 1)
+  prove due.journey.legs[at + 1].transfer_before is none
+  prove every _, charge in tariff.tables.charges {
+    if charge.connections is :exempt and charge.on is :arrival {
+      due.times_paid_before(charge, at)
+        == due.times_paid_before(charge, due.first_of_trip(charge, at))
+    }
+  } by {
+    exempt_charge_is_first_on_trip(due, charge, at, at)
+  }
 }

@@ -34,11 +34,23 @@ pub spec fn last_of_trip(legs: [Leg], at: Int, limits: ConnectionLimits) -> Int 
 
 // The trip that the flight `at` is in.
 pub spec fn expected_trip(legs: [Leg], at: Int, limits: ConnectionLimits) -> Trip {
-  require 0 <= at < legs.size
+  require 0 <= at < legs.size, legs.size <= 1 << 56  // A position has to fit in a Size.
 
   first = first_of_trip(legs, at, limits)
   last = last_of_trip(legs, at, limits)
   Trip { first, last, is_domestic: every index in first..=last { legs[index].is_domestic } }
+}
+
+// A trip is connected all the way through, and not at either end. All of its flights agree on it.
+pub proof fn is_a_longest_run(legs: [Leg], at: Int, limits: ConnectionLimits) {
+  spec first = first_of_trip(legs, at, limits)
+  spec last = last_of_trip(legs, at, limits)
+
+  claim not connects_before(legs, first, limits) and not connects_before(legs, last + 1, limits)
+  claim every other in first + 1..=last { connects_before(legs, other, limits) }
+  claim every other in first..=last {
+    first_of_trip(legs, other, limits) == first and last_of_trip(legs, other, limits) == last
+  }
 }
 
 fn continues_trip(leg: Leg, limits: ConnectionLimits) -> Bool {
