@@ -1,4 +1,6 @@
 // Prices a whole booking.
+part trip_claims
+
 import json { Json }
 import ./charges { Charge }
 import ./due { Due, exempt_charge_is_first_on_trip }
