@@ -8,7 +8,7 @@ import ./itinerary { Flight, Stop }
 import ./money { Amount, CurrencyCode, Decimals }
 import ./passengers { Passenger }
 import ./tariff { Tariff }
-import ./tickets { Journey, Ticket }
+import ./tickets { FlightPrice, Journey, Ticket }
 
 pub data Booking { currency: CurrencyCode, flights: List<Flight>, passengers: List<Passenger> }
 

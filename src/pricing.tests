@@ -2,7 +2,6 @@ import ./charges { Charge, Rate }
 import ./helpers { day, fixed, flight, tables_with }
 import ./itinerary { ConnectionLimits }
 import ./tariff { Tables }
-import ./tickets { FlightPrice }
 
 // A connection in London, a stopover in New York, and a flight home.
 fn journey() -> List<Flight> {
