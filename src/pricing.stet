@@ -7,7 +7,7 @@ import ./due { Due, exempt_charge_is_first_on_trip }
 import ./itinerary { Flight, Stop }
 import ./money { Amount, CurrencyCode, Decimals }
 import ./passengers { Passenger }
-import ./tariff { Tariff }
+import ./tariff { Tables, Tariff }
 import ./tickets { FlightPrice, Journey, Ticket }
 
 pub data Booking { currency: CurrencyCode, flights: List<Flight>, passengers: List<Passenger> }

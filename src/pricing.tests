@@ -1,7 +1,6 @@
 import ./charges { Charge, Rate }
 import ./helpers { day, fixed, flight, tables_with }
 import ./itinerary { ConnectionLimits }
-import ./tariff { Tables }
 
 // A connection in London, a stopover in New York, and a flight home.
 fn journey() -> List<Flight> {
