@@ -363,7 +363,7 @@ fn passenger_of(traveler: Traveler, era: Era, flight_count: Size) -> Passenger {
 type Hops = List<Hop> where 1 <= it.size <= 8
 type Travelers = List<Traveler> where 1 <= it.size <= 3
 
-test "a breakdown matches a plain model" (
+fn expect_modeled_price(
   hops: Hops,
   start: Start,
   travelers: Travelers,
@@ -404,6 +404,29 @@ test "a breakdown matches a plain model" (
   }
 
   expect breakdown.total == total
+}
+
+test "a breakdown matches a plain model" (
+  hops: Hops,
+  start: Start,
+  travelers: Travelers,
+  samples: List<SampleCharge>,
+  market: Market,
+) {
+  expect_modeled_price(hops, start, travelers, samples, market)
+}
+
+// Generated flights seldom leave from where the last one landed, so their trips are short.
+test "so does one whose flights join up into longer trips" (
+  hops: Hops,
+  start: Start,
+  travelers: Travelers,
+  samples: List<SampleCharge>,
+  market: Market,
+) {
+  var joined = copy hops
+  for at in 1..hops.size { joined[at].from = hops[at - 1].to }
+  expect_modeled_price(joined, start, travelers, samples, market)
 }
 
 test "a list of categories refuses just what it leaves out, and changes no price" (

@@ -45,3 +45,13 @@ grep -q '"total": 1050000000$' breakdown
 
 "$PROGRAM" --receipt tables.json booking.json > receipt
 tail -n 1 receipt | grep -q '^Total in USD  *10,500,000.00$'
+
+# The tables call each wait of 22 hours or more a stopover. Here every charge allows a week, so it
+# sees one trip of 200 flights, and is paid once on it.
+limits='"connection_limits": {"domestic_minutes": 10080, "international_minutes": 0}'
+sed -e "s/\"max_per_journey\": 2/\"max_per_trip\": 1, $limits/" \
+  -e 's/"from": \["US"\]/"trip_from": ["AAA"], "trip_to": ["AHS"], "trip_route": "domestic"/' \
+  tables.json > by_trip.json
+"$PROGRAM" by_trip.json booking.json > breakdown
+test "$(grep -c '"kind": "stopover"' breakdown)" = 199
+test "$(grep -c '"total": 2050000$' breakdown)" = 500
