@@ -93,6 +93,5 @@ pub proof fn exempt_charge_is_first_on_trip(due: Due, charge: Charge, at: Int, u
   if until > first {
     trips.is_a_longest_run(due.journey.legs, at, due.tariff.expected_limits(charge))
     exempt_charge_is_first_on_trip(due, charge, at, until - 1)
-    prove due.without_limit(charge, until - 1) == 0
   }
 }

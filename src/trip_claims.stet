@@ -96,7 +96,6 @@ pub proof fn trip_limit_is_kept(
   due = due_of(tariff, booking, who)
   trip = due.trip(charge, last)
   trips_follow_connections(tariff, booking, charge, last)
-  prove trip.first <= first
   is_listed_as_often_as_due(flights, due, code, trip.first, first)
   is_listed_as_often_as_due(flights, due, code, first, last + 1)
   is_due_within_trip_limit(due, charge, last)
@@ -158,7 +157,6 @@ proof fn is_listed_as_often_as_due(
   if until > from {
     is_listed_as_often_as_due(flights, due, code, from, until - 1)
     prove flights[until - 1].lists_what_is_due(due, until - 1)
-    prove flights[from..until] == flights[from..until - 1] + [flights[until - 1]]
   }
 }
 
