@@ -3,7 +3,8 @@
 A library that adds taxes and airport fees to a flight itinerary, and a small command that drives
 it. A booking site supplies its own tables and a booking. The library classifies each stop as a
 connection or a stopover, applies the departure, arrival and percentage charges with their
-exemptions and journey limits, and returns a breakdown for each passenger and flight.
+exemptions and their limits by trip and journey, and returns a breakdown for each passenger and
+flight.
 
 ## The command
 
@@ -73,15 +74,17 @@ A charge appears at most once on a flight. It needs `name`, `on` and `rates`:
 | `name` | What a receipt calls it. |
 | `on` | `departure` or `arrival`: whether `connections` looks at the stop before the flight or after it. |
 | `connections` | `charged` (the default), `exempt` or `only`. The journey's start and end aren't connections, and a broken connection counts as a stopover. |
+| `connection_limits` | Limits of its own, with both of the fields that the tables' have. They may be shorter or longer. See [Trips](#trips). |
 | `exempt_under_age` | A child below this age on the local date of the first departure doesn't pay. |
 | `exempt_categories` | A passenger in any of these doesn't pay. |
 | `max_per_journey` | Each passenger pays it at most this often, on their earliest flights. |
+| `max_per_trip` | The same, on each trip. With both limits, a flight pays only if neither has been reached, and one that's spared counts toward neither. |
 | `rates` | The first rate that covers a flight sets the price. If none does, there's no charge. |
 
 A rate may ask that the flight itself is `from` or `to` one of a list of airports and countries, and
 that its `route` is `domestic` or `international`. Its `price` is `{"percent": 7.5}` of the flight's
 base fare, to 4 places, or `{"fixed": {"amount": 450, "currency": "USD"}}`. A charge that comes to
-nothing isn't listed, and doesn't count toward its limit, so a rate of 0 makes an exception.
+nothing isn't listed, and doesn't count toward a limit, so a rate of 0 makes an exception.
 
 Unknown fields are refused, and so are places and currencies that a charge names and the tables don't
 list. NOTES.md has the finer rules.
@@ -106,6 +109,29 @@ The tables know no distances, so the rule has limits:
 - A change of airports within one country breaks nothing, however far apart they are. Landing at JFK
   and leaving from LAX five minutes later is a connection.
 
+## Trips
+
+A *trip* is a longest run of flights joined by unbroken connections. A stopover or a broken
+connection ends it, so a lone flight is a trip too. A rate may ask about its flight's trip:
+
+| Field | Meaning |
+|-|-|
+| `trip_from` | A list of airports and countries, for where the trip's first flight leaves. |
+| `trip_to` | The same, for where its last flight lands. |
+| `trip_route` | `domestic` if every airport on the trip is in one country, and otherwise `international`, even if it ends where it began. |
+
+Charges are still decided flight by flight. A rate covers a flight when all of its conditions hold, so
+one with only trip conditions covers each flight of a matching trip. A percentage is of that flight's
+own fare. In the example, EDI to JFK with a change at LHR is an international trip, so its first
+flight pays the £90 duty and not the £7 one. Its second is exempt as a connection.
+
+**A charge may see a stop differently from how the receipt names it.** If it has `connection_limits`,
+they replace the tables' for its `connections` rule, and for the trips that its rates and its
+`max_per_trip` see. The stops in the JSON and the receipt go by the tables' limits alone. Say that the
+tables allow 12 hours, and a duty that exempts connections allows 24. Then a wait of 20 hours is shown
+as a stopover, and the duty still isn't paid there. Changing country or turning back breaks the
+duty's connection too, though the receipt doesn't mark it.
+
 ## What's proved, and what's tested
 
 Proved of `ticket_tax.price`, for any tables and any booking:
@@ -113,17 +139,23 @@ Proved of `ticket_tax.price`, for any tables and any booking:
 - Each stop is a connection exactly when the time between the two flights' instants is within the
   limit, whatever their local clocks say.
 - A connection is marked as broken exactly when it changes country or turns back, with the first of
-  those reasons, and a stopover never is. Charges treat a passenger as connecting exactly at a
-  connection that isn't broken.
+  those reasons, and a stopover never is.
+- A charge treats a passenger as connecting exactly when the wait is within its own limits, or else
+  the tables', and they neither change country nor turn back.
+- For each charge, each flight is in exactly one trip, which runs on exactly as long as the passenger
+  is connecting. It's domestic exactly when all of its airports are in one country.
 - Each flight of each ticket lists every charge that's due, at its cost, and no other. A charge is
   due if its rule for connections allows it, a rate covers the flight, the passenger isn't exempt,
-  earlier flights haven't used up its limit, and it comes to more than nothing. The first rate that
-  covers the flight sets the price.
+  earlier flights haven't used up either limit, and it comes to more than nothing. The first rate
+  that covers the flight sets the price.
 - Each cost is in the booking's currency. It's the table's own amount, or the exact percentage or
   conversion, rounded once by that currency's rule and by less than one step.
-- No ticket lists a charge more often than its `max_per_journey`.
+- No ticket lists a charge more often than its `max_per_journey`, or on one trip more often than its
+  `max_per_trip`. A limit spares a flight only once earlier flights list the charge that often.
+- If two tables differ only in their charges, as in one's connection limits, and both price a
+  booking, then its stops are the same, and so is each charge that they share.
 - Nobody pays a charge that exempts their age, their category or the unbroken connection that
-  they're making.
+  they're making by its limits.
 - Someone who flies straight back to the same airport, or on from another country, pays no charge at
   that stop that's only for connections.
 - Each ticket has its passenger's name and fares, and the booking's airports. A flight's fare and
@@ -161,6 +193,7 @@ Only tested:
 
 Checked at run time: the ranges of the input's numbers and the form of its codes, as JSON is read.
 
-test/large.sh prices 500 passengers on 200 flights against 500 charges, which takes about a second.
-Each of those names one place. The time grows with passengers × flights × places named in rates: with
-two million places and 6 flights, 9 passengers take under a second, and 300 take about 20 seconds.
+test/large.sh prices 500 passengers on 200 flights against 500 charges, which takes about a second,
+whether they see 200 trips or one. Each of those names a place or two. The time grows with
+passengers × flights × places named in rates: with two million places and 6 flights, 9 passengers
+take under a second, and 300 take about 20 seconds.
