@@ -1,7 +1,12 @@
 # Notes
 
 ## Open questions about the spec
-None.
+1. Should a child's share be rounded twice? The ticket for `child_share` takes it of "what an adult
+   would be charged", which for a percentage or a conversion has already been rounded. But rule 6
+   says that a charge is rounded once, and the ticket doesn't lift it. So the share is taken of the
+   exact amount, and then rounded. At 7.5% of $100.60, which is $7.545, an adult pays $7.55 and a
+   child on half pays $3.77, where half of $7.55 would round to $3.78. None of the ticket's cases
+   tells the two apart. To round twice, rule 6 needs an exception.
 
 ## Rules that must always hold
 1. A stop is a connection or a stopover by how long I really wait, whatever the local clocks say.
@@ -18,14 +23,16 @@ None.
 9. Each of my flights is in exactly one trip for each charge, and that trip runs on exactly as long
    as I'm connecting by that charge's limits.
 10. One charge's own connection times never change another charge, or what my stops are called.
+11. My child's share of a charge is never more than its full amount for the same flight and fare.
+12. A child's share changes nothing for anyone of that age or older.
 
 ## Other rules
 - A journey is the whole itinerary, out and back. Neither a stopover nor a broken connection starts
   a new one.
 - Which of a charge's own two connection limits applies at a stop goes by the two flights beside it,
   as with the tables' limits, and not by whether the whole trip is domestic.
-- A `trip_from`, `trip_to`, `trip_route`, `max_per_trip` or charge's `connection_limits` that's `null`
-  counts as left out.
+- A `trip_from`, `trip_to`, `trip_route`, `max_per_trip`, `child_share` or charge's
+  `connection_limits` that's `null` counts as left out.
 - A child's age counts on the local date of the first departure, for the whole journey.
 - A rate that can never apply is accepted, as when an exception of 0 is listed after the general
   rate, or a `domestic` rate goes from one country to another.
@@ -37,11 +44,13 @@ None.
   and leave it out. Categories are matched exactly.
 - Tables whose `categories` is `null` have no list, as if the field were left out.
 - A refusal for unlisted categories names just the first one.
-- Fares are never rounded, and nor is a fixed charge that's already in the booking's currency.
+- Fares are never rounded, and nor is a fixed charge that's already in the booking's currency. A
+  child's share of such a charge is rounded, but never to more than the charge.
 - A percentage is rounded for each flight and passenger, and not on the sum of the fares.
 - An exchange rate is needed only when a charge in that currency is due. A fixed price of 0 is never
   due. Any other needs its rate, even if it would round to nothing.
-- An amount or a total above 2^63 - 1 smallest units is refused.
+- An amount or a total above 2^63 - 1 smallest units is refused. A child's share that fits is
+  priced, even if the full amount wouldn't fit.
 - A receipt rounds a wait up to a whole minute. The JSON has the exact wait.
 - A receipt takes its amounts from the breakdown, and its charges' names from the tables that it's
   printed with. A charge that has since left them is listed by its code alone.
