@@ -1,10 +1,13 @@
-// Amounts of money, and the two calculations that have to round: percentages and conversions. Both
-// work out the exact fraction in 128 bits, and then round it once.
+// Amounts of money, and the calculations that have to round: percentages, conversions and shares.
+// They work out the exact fraction in 128 bits, and then round it once.
 
 // A count of a currency's smallest unit, such as cents.
 pub type Amount = Int where it >= 0
 
 pub type Percent = Decimal(4) where it >= 0
+
+// The percentage of a charge that someone pays. Where it's optional, none means the whole charge.
+pub type Share = Int where 1 <= it <= 99
 
 // How many whole units of one currency a whole unit of another one buys.
 pub type ExchangeRate = Decimal(12) where it > 0
@@ -77,16 +80,63 @@ fn Currency.round(self, numerator: i128, denominator: Int) -> Amount? {
   Amount.of(try rounded_steps.checked_mul(@round_to))
 }
 
+// What's paid of a charge whose exact value is `numerator / denominator` smallest units.
+spec fn Currency.rounded_share(self, numerator: Int, denominator: Int, share: Share?) -> Int {
+  require numerator >= 0, denominator >= 1
+
+  percent = share else return @rounded(numerator, denominator)
+  @rounded(numerator * percent, denominator * 100)
+}
+
+// The share is taken first, so that the charge is still rounded only once. Returns none if the
+// result is too large for an Amount.
+fn Currency.round_share(self, numerator: i128, denominator: Int, share: Share?) -> Amount? {
+  require numerator >= 0, 1 <= denominator <= 10.pow(16)
+  claim is_exact_if_it_fits(result, @rounded_share(numerator, denominator, share))
+
+  percent = share else return @round(numerator, denominator)
+
+  // A product that's beyond 128 bits would still be beyond 64 once it was divided and rounded.
+  @round(try numerator.checked_mul(percent), denominator * 100)
+}
+
+// What's paid of a fixed charge that's already in this currency.
+internal spec fn Currency.rounded_fixed(self, amount: Amount, share: Share?) -> Int {
+  if share is none { amount } else { min(@rounded_share(amount, 1, share), amount) }
+}
+
+// The whole of a fixed charge isn't rounded, so rounding a share of it up could overtake it.
+internal fn Currency.share_of(self, amount: Amount, share: Share?) -> Amount {
+  claim result == @rounded_fixed(amount, share)
+
+  if share is none { return amount }
+  if @round_share(amount, 1, share) is some(rounded) and rounded < amount {
+    rounded
+  } else {
+    amount
+  }
+}
+
 // A percentage has 4 places.
-internal spec fn Currency.rounded_percent(self, fare: Amount, percent: Percent) -> Int {
-  @rounded(fare * percent.units, 100 * 10_000)
+internal spec fn Currency.rounded_percent(
+  self,
+  fare: Amount,
+  percent: Percent,
+  share: Share?,
+) -> Int {
+  @rounded_share(fare * percent.units, 100 * 10_000, share)
 }
 
 // Returns none if the result is too large for an Amount.
-internal fn Currency.percent_of(self, fare: Amount, percent: Percent) -> Amount? {
-  claim is_exact_if_it_fits(result, @rounded_percent(fare, percent))
+internal fn Currency.percent_of(
+  self,
+  fare: Amount,
+  percent: Percent,
+  share: Share? = none,
+) -> Amount? {
+  claim is_exact_if_it_fits(result, @rounded_percent(fare, percent, share))
 
-  @round(i128(fare) * percent.units, 1_000_000)
+  @round_share(i128(fare) * percent.units, 1_000_000, share)
 }
 
 // The rounded value in this currency of `amount` in `from`. A rate has 12 places.
@@ -95,14 +145,21 @@ internal spec fn Currency.rounded_conversion(
   amount: Amount,
   from: Currency,
   rate: ExchangeRate,
+  share: Share?,
 ) -> Int {
-  @rounded(amount * rate.units, 10.power(12 + from.decimals - @decimals))
+  @rounded_share(amount * rate.units, 10.power(12 + from.decimals - @decimals), share)
 }
 
 // Converts an amount of the currency `from` into this one. Returns none if the result is too large
 // for an Amount.
-internal fn Currency.convert(self, amount: Amount, from: Currency, rate: ExchangeRate) -> Amount? {
-  claim is_exact_if_it_fits(result, @rounded_conversion(amount, from, rate))
+internal fn Currency.convert(
+  self,
+  amount: Amount,
+  from: Currency,
+  rate: ExchangeRate,
+  share: Share? = none,
+) -> Amount? {
+  claim is_exact_if_it_fits(result, @rounded_conversion(amount, from, rate, share))
 
-  @round(i128(amount) * rate.units, 10.pow(12 + from.decimals - @decimals))
+  @round_share(i128(amount) * rate.units, 10.pow(12 + from.decimals - @decimals), share)
 }

@@ -36,13 +36,51 @@ test "large amounts are exact, and one that doesn't fit is none" {
   expect Currency { decimals: 2, round_to: 10 }.percent_of(Int.max_value(), 100) is none
 }
 
+test "a share is taken of the exact amount, and rounded once" {
+  // 754.5 cents goes up to 755, and half of that would go up to 378.
+  expect dollar.percent_of(10_060, 7.5) == 755
+  expect dollar.percent_of(10_060, 7.5, share: 50) == 377
+
+  // 10.01 yen goes up to 11, and so would 91% of that, which is nearly two steps above 9.1091.
+  upward = Currency { ..yen, rounding: :up }
+  expect upward.convert(10, dollar, 100.1) == 11
+  expect upward.convert(10, dollar, 100.1, share: 91) == 10
+}
+
+test "a share of a fixed amount is rounded, but never to more than that amount" {
+  expect dollar.share_of(455, 50) == 228
+  expect Currency { ..yen, round_to: 10, rounding: :down }.share_of(10, 50) == 0
+
+  tens = Currency { ..yen, round_to: 10, rounding: each(:up, :half_up) }
+  expect tens.share_of(1009, 99) == 1000
+  expect tens.share_of(19, 90) == 19
+  expect tens.share_of(19, none) == 19
+  expect tens.share_of(0, 99) == 0
+}
+
+test "a share that fits is exact, whether or not the whole amount fits" {
+  largest = Int.max_value()
+  expect dollar.percent_of(largest, 200, share: 50) == largest
+  expect dollar.percent_of(largest, 200, share: 51) is none
+  expect yen.convert(largest, Currency { decimals: 4 }, 1_000_000, share: 1) == largest
+  expect dollar.percent_of(largest, Percent.units(largest), share: 99) is none
+  expect Currency { ..yen, round_to: largest - 9, rounding: :up }.share_of(largest, 99)
+    == largest - 9
+  expect Currency { ..yen, round_to: largest / 2 + 1, rounding: :up }.share_of(largest, 99)
+    == largest
+}
+
 test "no amount or rate causes a panic" (
   to: Currency,
   from: Currency,
   amount: Amount,
   percent: Percent,
   rate: ExchangeRate,
+  share: Share,
 ) {
   _ = to.percent_of(amount, percent)
   _ = to.convert(amount, from, rate)
+  _ = to.percent_of(amount, percent, share)
+  _ = to.convert(amount, from, rate, share)
+  _ = to.share_of(amount, share)
 }

@@ -2,7 +2,7 @@
 import json { Json }
 import ./charges { Charge, Price, Rate }
 import ./itinerary { ConnectionLimits }
-import ./money { Amount, Currency, CurrencyCode, ExchangeRate, Money }
+import ./money { Amount, Currency, CurrencyCode, ExchangeRate, Money, Share }
 import ./places { Airports, Area }
 
 pub data Tables {
@@ -156,21 +156,28 @@ internal fn Tariff.currency(self, code: CurrencyCode) -> Currency {
   @tables.currencies.get(code) else fail CostError.unknown_currency(code)
 }
 
-// What `price` comes to on a flight with this fare, in the currency `to`, however large that is.
-// It's none if the tables lack a currency or an exchange rate that it depends on.
-internal spec fn Tariff.expected_cost(self, price: Price, fare: Amount, to: CurrencyCode) -> Int? {
+// What `price`, or a share of it, comes to on a flight with this fare, in the currency `to`,
+// however large that is. It's none if the tables lack a currency or an exchange rate that it needs.
+internal spec fn Tariff.expected_cost(
+  self,
+  price: Price,
+  fare: Amount,
+  to: CurrencyCode,
+  share: Share?,
+) -> Int? {
   opaque
 
   claim (result else 0) >= 0
 
   currency = try @tables.currencies.get(to)
   match price {
-    :percent(percent) => currency.rounded_percent(fare, percent)
-    :fixed(fixed) if fixed.currency == to or fixed.amount == 0 => fixed.amount
+    :percent(percent) => currency.rounded_percent(fare, percent, share)
+    :fixed(fixed) if fixed.currency == to or fixed.amount == 0 =>
+      currency.rounded_fixed(fixed.amount, share)
     :fixed(fixed) => {
       from = try @tables.currencies.get(fixed.currency)
       rates = try @tables.exchange_rates.get(fixed.currency)
-      currency.rounded_conversion(fixed.amount, from, try rates.get(to))
+      currency.rounded_conversion(fixed.amount, from, try rates.get(to), share)
     }
   }
 }
@@ -180,23 +187,31 @@ fn Tariff.exchange_rate(self, from: CurrencyCode, to: CurrencyCode) -> ExchangeR
   rates.get(to)
 }
 
-fn Tariff.convert(self, fixed: Money, to: CurrencyCode) -> Amount {
+fn Tariff.convert(self, fixed: Money, to: CurrencyCode, share: Share?) -> Amount {
   rate = @exchange_rate(fixed.currency, to) else fail CostError.no_exchange_rate(fixed.currency, to)
-  @currency(to).convert(fixed.amount, @currency(fixed.currency), rate) else fail CostError.too_large
+  @currency(to).convert(fixed.amount, @currency(fixed.currency), rate, share)
+    else fail CostError.too_large
 }
 
-// Returns what `price` comes to on a flight with this fare. The fare and the result are in `to`.
-internal fn Tariff.cost(self, price: Price, fare: Amount, to: CurrencyCode) -> Amount {
-  spec expected = @expected_cost(price, fare, to)
+// Returns what `price`, or a share of it, comes to on a flight with this fare. The fare and the
+// result are in `to`.
+internal fn Tariff.cost(
+  self,
+  price: Price,
+  fare: Amount,
+  to: CurrencyCode,
+  share: Share? = none,
+) -> Amount {
+  spec expected = @expected_cost(price, fare, to, share)
 
   claim succeeds == (expected is some(amount) and amount <= Int.max_value())
   claim if succeeds { expected == some(result) }
 
   currency = @currency(to)
   match price {
-    :percent(percent) => currency.percent_of(fare, percent) else fail CostError.too_large
-    :fixed(fixed) if fixed.currency == to => fixed.amount
+    :percent(percent) => currency.percent_of(fare, percent, share) else fail CostError.too_large
+    :fixed(fixed) if fixed.currency == to => currency.share_of(fixed.amount, share)
     :fixed(fixed) if fixed.amount == 0 => 0  // That's so at any exchange rate, so none is needed.
-    :fixed(fixed) => @convert(fixed, to)
+    :fixed(fixed) => @convert(fixed, to, share)
   }
 }

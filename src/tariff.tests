@@ -56,3 +56,17 @@ test "a price of nothing needs no exchange rate, but the smallest other one does
   expect tariff.cost(fixed(1, "JPY"), 20_000, "GBP") fails :no_exchange_rate("JPY", "GBP")
   expect tariff.cost(fixed(0, "JPY"), 20_000, "EUR") fails :unknown_currency("EUR")
 }
+
+test "a share is taken of every kind of price" {
+  tariff = Tariff(tables_with([]))
+  expect tariff.cost(:percent(7.5), 32_000, "USD", share: 75) == 1800
+  expect tariff.cost(fixed(2400, "GBP"), 0, "USD", share: 25) == 750
+  expect tariff.cost(fixed(1001, "JPY"), 0, "JPY", share: 50) == 510
+  expect tariff.cost(fixed(5, "JPY"), 0, "JPY", share: 50) == 5
+}
+
+test "a share needs an exchange rate just when the whole price does" {
+  tariff = Tariff(tables_with([]))
+  expect tariff.cost(fixed(0, "JPY"), 0, "GBP", share: 1) == 0
+  expect tariff.cost(fixed(1, "JPY"), 0, "GBP", share: 1) fails :no_exchange_rate("JPY", "GBP")
+}
