@@ -26,6 +26,7 @@ pub type Minutes = itinerary.Minutes
 pub type Charge = charges.Charge
 pub type Event = charges.Event
 pub type ConnectionRule = charges.ConnectionRule
+pub type ChildShare = charges.ChildShare
 pub type Age = charges.Age
 pub type Times = charges.Times
 pub type Rate = charges.Rate
@@ -37,6 +38,7 @@ pub type Price = charges.Price
 pub type Amount = money.Amount
 pub type Money = money.Money
 pub type Percent = money.Percent
+pub type Share = money.Share
 pub type ExchangeRate = money.ExchangeRate
 pub type Currency = money.Currency
 pub type CurrencyCode = money.CurrencyCode

@@ -1,7 +1,7 @@
 // A tax or a fee, and the rules for which flights and passengers it applies to.
 import time
 import ./itinerary { ConnectionLimits, Leg }
-import ./money { Money, Percent }
+import ./money { Money, Percent, Share }
 import ./passengers { Passenger }
 import ./places { Area, Place }
 import ./trips { Trip }
@@ -13,10 +13,13 @@ pub data Charge {
   connection_limits: ConnectionLimits? = none,  // In place of the tables', for this charge alone.
   exempt_under_age: Age? = none,
   exempt_categories: List<Text> = [],
+  child_share: ChildShare? = none,  // Paid by a child who isn't exempt.
   max_per_journey: Times? = none,  // For each passenger. The earliest flights pay.
   max_per_trip: Times? = none,  // The same, for each trip. A flight pays only within both limits.
   rates: List<Rate>,  // The first one that covers a flight sets the price.
 }
+
+pub data ChildShare { under_age: Age, percent: Share }
 
 pub type Age = Int where it >= 0
 pub type Times = Int where it >= 0
@@ -100,6 +103,14 @@ internal spec fn Charge.is_waived_for(self, passenger: Passenger, start: time.Da
     or any category in @exempt_categories { passenger.categories.has(category) }
 }
 
+// The share that the passenger pays by their age on `start`, or none if they pay in full.
+internal spec fn Charge.expected_share(self, passenger: Passenger, start: time.Date) -> Share? {
+  match @child_share {
+    some(child) if passenger.is_under(child.under_age, start) => child.percent
+    _ => none
+  }
+}
+
 // Whether both limits allow one more payment, after this many.
 internal spec fn Charge.has_room(self, on_trip: Int, on_journey: Int) -> Bool {
   (if @max_per_trip is some(per_trip) { on_trip < per_trip })
@@ -158,6 +169,14 @@ internal fn Charge.exempts(self, passenger: Passenger, start: time.Date) -> Bool
 
   is_child = @exempt_under_age is some(age) and passenger.age_on(start) < age
   is_child or passenger.categories.any(category => @exempt_categories.has(category))
+}
+
+// Returns none if this passenger pays the whole charge, on a journey that starts on `start`.
+internal fn Charge.share_for(self, passenger: Passenger, start: time.Date) -> Share? {
+  claim result == @expected_share(passenger, start)
+
+  child = try @child_share
+  if passenger.age_on(start) < child.under_age { child.percent } else { none }
 }
 
 // Whether a passenger who has paid the charge this often has reached either of its limits.

@@ -29,7 +29,8 @@ pub spec fn Due.without_limit(self, charge: Charge, at: Int) -> Int? {
   fare = @passenger.fares.get(at) else return 0
   price = charge.applicable_price(@journey.legs, at, @trip(charge, at)) else return 0
   if charge.is_waived_for(@passenger, @journey.start) { return 0 }
-  @tariff.expected_cost(price, fare, @journey.currency, none)
+  share = charge.expected_share(@passenger, @journey.start)
+  @tariff.expected_cost(price, fare, @journey.currency, share)
 }
 
 // How many flights before `at` pay the charge. One that either limit spares isn't counted.

@@ -2,11 +2,11 @@
 // library: it takes one charge at a time, and knows each wait and age without any clock or
 // calendar.
 import time
-import ./charges { Charge, ConnectionRule, Event, Price, Rate, Route }
+import ./charges { Charge, ChildShare, ConnectionRule, Event, Price, Rate, Route }
 import ./helpers { day, fixed, local, tables_with }
 import ./itinerary { BreakReason, ConnectionLimits, Flight }
 import ./local_time { LocalTime }
-import ./money { Currency, CurrencyCode, Decimals, ExchangeRate, Percent, Rounding }
+import ./money { Currency, CurrencyCode, Decimals, ExchangeRate, Percent, Rounding, Share }
 import ./passengers { Passenger }
 import ./places { Area }
 import ./pricing { Booking }
@@ -116,12 +116,15 @@ data Traveler { year: BirthYear, birthday: DayOfYear, categories: Categories, fi
 data Conditions { from: Region?, to: Region?, route: Route? }
 data SampleRate { flight: Conditions, trip: Conditions?, price: SamplePrice }
 
+data SampleShare { under: Age, percent: Share }
+
 data SampleCharge {
   on: Event,
   connections: ConnectionRule,
   own_limits: Limits?,
   exempt_under: Age?,
   exempt_categories: Categories,
+  child_share: SampleShare?,
   limit: Small?,
   trip_limit: Small?,
   rates: List<SampleRate>,
@@ -210,26 +213,35 @@ fn Market.round(self, numerator: i128, denominator: i128) -> Int {
   })
 }
 
-fn Market.exchange(self, amount: Int, coin: Coin) -> Int {
-  if coin == @paid_in or amount == 0 { return amount }
+// What `percent` of the amount comes to.
+fn Market.exchange(self, amount: Int, coin: Coin, percent: Int) -> Int {
+  if amount == 0 or (coin == @paid_in and percent == 100) { return amount }
+  if coin == @paid_in { return @round(amount * percent, 100) }
   from = @currencies[Int(coin)]
   to = @currencies[Int(@paid_in)]
   rate = from.buys[Int(@paid_in)] else fail NoRate {}
   @round(
-    i128(amount) * rate.numerator * 10.pow(to.decimals),
-    i128(rate.denominator) * 10.pow(from.decimals),
+    i128(amount) * rate.numerator * 10.pow(to.decimals) * percent,
+    i128(rate.denominator) * 10.pow(from.decimals) * 100,
   )
 }
 
-// What one flight would pay, before any exemption or limit.
-fn full_cost(charge: SampleCharge, hop: Hop, trip: [Hop], fare: Int, market: Market) -> Int {
+// What one flight would pay of `percent` of the charge, before any exemption or limit.
+fn flight_cost(
+  charge: SampleCharge,
+  hop: Hop,
+  trip: [Hop],
+  fare: Int,
+  market: Market,
+  percent: Int,
+) -> Int {
   for rate in charge.rates {
     if not rate.flight.hold_for([hop]) { continue }
     if rate.trip is some(conditions) and not conditions.hold_for(trip) { continue }
     return match rate.price {
-      :fixed(amount, coin) => market.exchange(amount, coin)
-      :share_of_fare(millionths) => market.round(fare * millionths, 1_000_000)
-      :eighths_of_fare(eighths) => market.round(fare * eighths, 8)
+      :fixed(amount, coin) => market.exchange(amount, coin, percent)
+      :share_of_fare(millionths) => market.round(fare * millionths * percent, 100_000_000)
+      :eighths_of_fare(eighths) => market.round(fare * eighths * percent, 800)
     }
   }
 
@@ -256,7 +268,12 @@ fn modeled_costs(
     if charge.connections == (if connects { :exempt } else { :only }) { continue }
     if charge.limit == costs.count(cost => cost > 0) { break }
     if charge.trip_limit == trip.count(other => costs[other] > 0) { continue }
-    costs[at] = full_cost(charge, hop, trip.map(other => hops[other]), traveler.fare(at), market)
+    run = trip.map(other => hops[other])
+    costs[at] = flight_cost(charge, hop, run, traveler.fare(at), market, 100)
+    if charge.child_share is some(child) and traveler.age(start) < child.under {
+      share = flight_cost(charge, hop, run, traveler.fare(at), market, child.percent)
+      costs[at] = min(share, costs[at])
+    }
   }
 
   costs
@@ -327,6 +344,10 @@ fn charge_of(sample: SampleCharge) -> Charge {
     }),
     exempt_under_age: sample.exempt_under,
     exempt_categories: sample.exempt_categories.map(category => "{category.name}"),
+    child_share: sample.child_share.map(child => ChildShare {
+      under_age: child.under,
+      percent: child.percent,
+    }),
     max_per_journey: sample.limit,
     max_per_trip: sample.trip_limit,
     rates: sample.rates.map(rate => rate_of(rate)),
@@ -427,6 +448,33 @@ test "so does one whose flights join up into longer trips" (
   var joined = copy hops
   for at in 1..hops.size { joined[at].from = hops[at - 1].to }
   expect_modeled_price(joined, start, travelers, samples, market)
+}
+
+// Generated rates seldom cover a flight, so few of those bookings have a child who pays a share.
+test "so does one whose charge falls on every flight, and has a share for children" (
+  hops: Hops,
+  start: Start,
+  travelers: Travelers,
+  sample: SampleCharge,
+  price: SamplePrice,
+  child: SampleShare,
+  market: Market,
+) {
+  anywhere = SampleRate {
+    flight: Conditions { from: none, to: none, route: none },
+    trip: none,
+    price,
+  }
+
+  shared_charge = SampleCharge {
+    ..sample,
+    connections: :charged,
+    exempt_categories: [],
+    child_share: child,
+    rates: sample.rates + [anywhere],
+  }
+
+  expect_modeled_price(hops, start, travelers, [shared_charge], market)
 }
 
 test "a list of categories refuses just what it leaves out, and changes no price" (

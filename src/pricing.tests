@@ -1,4 +1,4 @@
-import ./charges { Charge, Rate }
+import ./charges { Charge, ChildShare, Rate }
 import ./helpers { day, fixed, flight, tables_with }
 import ./itinerary { ConnectionLimits }
 
@@ -199,4 +199,41 @@ test "a flight that a trip's limit spares needs no exchange rate" {
   charge = Charge { ..fee_of(0), rates }
   expect paid(charge, adult()) fails :no_exchange_rate("JPY", "USD")
   expect paid(Charge { ..charge, max_per_trip: 1 }, adult()) == [100, none, 100]
+}
+
+const half_under_12 = ChildShare { under_age: 12, percent: 50 }
+
+test "a child pays a share for the whole journey, by their age when it starts" {
+  fee = Charge { ..fee_of(100), child_share: half_under_12 }
+  expect paid(fee, born_on("2015-03-02")) == [50, 50, 50]
+  expect paid(fee, born_on("2015-03-01")) == [100, 100, 100]
+
+  for_nobody = Charge { ..fee, child_share: ChildShare { under_age: 0, percent: 50 } }
+  expect paid(for_nobody, born_on("2027-03-01")) == [100, 100, 100]
+
+  for_all = Charge { ..fee, child_share: ChildShare { under_age: Int.max_value(), percent: 50 } }
+  expect paid(for_all, adult()) == [50, 50, 50]
+}
+
+test "an exemption comes before a child's share, even one that lasts to a greater age" {
+  fee = Charge { ..fee_of(100), exempt_under_age: 2, child_share: half_under_12 }
+  expect paid(fee, born_on("2025-03-02")) == [none, none, none]
+  expect paid(fee, born_on("2025-03-01")) == [50, 50, 50]
+  expect paid(Charge { ..fee, exempt_under_age: 16 }, born_on("2020-01-01")) == [none, none, none]
+}
+
+test "a child's share counts toward either limit only if it's listed" {
+  rates = [Rate { price: :percent(1) }]
+  once = Charge { ..fee_of(0), rates, max_per_trip: 1, child_share: half_under_12 }
+  child = Passenger { ..born_on("2020-01-01"), fares: [99, 200, 400] }
+  expect paid(once, Passenger { ..child, born: adult().born }) == [1, none, 4]
+  expect paid(once, child) == [none, 1, 2]
+  expect paid(Charge { ..once, max_per_journey: 1 }, child) == [none, 1, none]
+}
+
+test "a child gets a price if their share fits, though an adult's amount wouldn't" {
+  rates = [Rate { from: ["EDI"], price: fixed(8_000_000_000_000_000_000, "GBP") }]
+  fee = Charge { ..fee_of(0), rates, child_share: half_under_12 }
+  expect paid(fee, born_on("2020-01-01")) == [5_000_000_000_000_000_000, none, none]
+  expect paid(fee, adult()) fails tariff.CostError.too_large
 }
