@@ -55,3 +55,10 @@ sed -e "s/\"max_per_journey\": 2/\"max_per_trip\": 1, $limits/" \
 "$PROGRAM" by_trip.json booking.json > breakdown
 test "$(grep -c '"kind": "stopover"' breakdown)" = 199
 test "$(grep -c '"total": 2050000$' breakdown)" = 500
+
+# Every passenger is a child who pays half of each charge, so $20,500 in all.
+share='"child_share": {"under_age": 12, "percent": 50}'
+sed "s/\"max_per_journey\": 2/&, $share/" tables.json > with_shares.json
+sed 's/1990-01-01/2020-01-01/' booking.json > children.json
+"$PROGRAM" with_shares.json children.json > breakdown
+test "$(grep -c '"total": 2050000$' breakdown)" = 500

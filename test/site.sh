@@ -11,7 +11,7 @@ cp "$library/example/tables.json" "$library/example/booking.json" src
 
 cat > src/main.stet <<'SITE'
 import json
-import airline/ticket_tax { Booking, Tables, Tariff }
+import airline/ticket_tax { Booking, ChildShare, Tables, Tariff }
 
 const tables_json: Str = embed "tables.json"
 const booking_json: Str = embed "booking.json"
@@ -23,6 +23,10 @@ fn main() {
   Console.print("total: {breakdown.total}")
   Console.print(ticket_tax.format_receipt(breakdown, tariff))
 
+  var tables = copy tariff.tables
+  tables.charges["YC"].child_share = ChildShare { under_age: 12, percent: 50 }
+  Console.print("with a child's share: {ticket_tax.price(Tariff(tables), booking).total}")
+
   _ = ticket_tax.price(tariff, Booking { ..booking, passengers: [] })
     catch ticket_tax.BookingError(reason) { Console.print("refused: {reason}") }
 }
@@ -31,4 +35,5 @@ SITE
 stet run src/main.stet > out
 grep -qx 'total: 194692' out
 grep -qx 'Total in USD  *1,946.92' out
+grep -qx "with a child's share: 194332" out
 grep -qx 'refused: the booking has no passengers' out
