@@ -91,7 +91,7 @@ spec fn Currency.rounded_share(self, numerator: Int, denominator: Int, share: Sh
 // The share is taken first, so that the charge is still rounded only once. Returns none if the
 // result is too large for an Amount.
 fn Currency.round_share(self, numerator: i128, denominator: Int, share: Share?) -> Amount? {
-  require numerator >= 0, 1 <= denominator <= 10.pow(16)
+  require numerator >= 0, 1 <= denominator <= Int.max_value() / 100
   claim is_exact_if_it_fits(result, @rounded_share(numerator, denominator, share))
 
   percent = share else return @round(numerator, denominator)
