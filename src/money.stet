@@ -83,6 +83,7 @@ fn Currency.round(self, numerator: i128, denominator: Int) -> Amount? {
 // What's paid of a charge whose exact value is `numerator / denominator` smallest units.
 spec fn Currency.rounded_share(self, numerator: Int, denominator: Int, share: Share?) -> Int {
   require numerator >= 0, denominator >= 1
+  claim 0 <= result <= @rounded(numerator, denominator)
 
   percent = share else return @rounded(numerator, denominator)
   @rounded(numerator * percent, denominator * 100)
@@ -93,6 +94,13 @@ spec fn Currency.rounded_share(self, numerator: Int, denominator: Int, share: Sh
 fn Currency.round_share(self, numerator: i128, denominator: Int, share: Share?) -> Amount? {
   require numerator >= 0, 1 <= denominator <= Int.max_value() / 100
   claim is_exact_if_it_fits(result, @rounded_share(numerator, denominator, share))
+
+  // Rounding never moves a share by a whole step from that percentage of the exact charge.
+  claim if result is some(amount) and share is some(paid) {
+    (amount - @round_to) * denominator * 100
+      < numerator * paid
+      < (amount + @round_to) * denominator * 100
+  }
 
   percent = share else return @round(numerator, denominator)
 
@@ -108,6 +116,9 @@ internal spec fn Currency.rounded_fixed(self, amount: Amount, share: Share?) -> 
 // The whole of a fixed charge isn't rounded, so rounding a share of it up could overtake it.
 internal fn Currency.share_of(self, amount: Amount, share: Share?) -> Amount {
   claim result == @rounded_fixed(amount, share)
+  claim if share is some(paid) {
+    (result - @round_to) * 100 < amount * paid < (result + @round_to) * 100
+  }
 
   if share is none { return amount }
   if @round_share(amount, 1, share) is some(rounded) and rounded < amount {

@@ -1,5 +1,5 @@
 // Prices a whole booking.
-part trip_claims
+part share_claims, trip_claims
 
 import json { Json }
 import ./charges { Charge }
@@ -7,7 +7,7 @@ import ./due { Due, exempt_charge_is_first_on_trip }
 import ./itinerary { Flight, Stop }
 import ./money { Amount, CurrencyCode, Decimals }
 import ./passengers { Passenger }
-import ./tariff { Tables, Tariff }
+import ./tariff { Tables, Tariff, share_is_within_cost }
 import ./tickets { FlightPrice, Journey, Ticket }
 
 pub data Booking { currency: CurrencyCode, flights: List<Flight>, passengers: List<Passenger> }

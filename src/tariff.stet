@@ -182,6 +182,23 @@ internal spec fn Tariff.expected_cost(
   }
 }
 
+// A share can be worked out just when the whole price can, and never comes to more.
+pub proof fn share_is_within_cost(
+  tariff: Tariff,
+  price: Price,
+  fare: Amount,
+  to: CurrencyCode,
+  share: Share?,
+) {
+  spec whole = tariff.expected_cost(price, fare, to, none)
+  spec paid = tariff.expected_cost(price, fare, to, share)
+
+  claim (paid is none) == (whole is none) and (paid else 0) <= (whole else 0)
+
+  unfold tariff.expected_cost(price, fare, to, none)
+  unfold tariff.expected_cost(price, fare, to, share)
+}
+
 fn Tariff.exchange_rate(self, from: CurrencyCode, to: CurrencyCode) -> ExchangeRate? {
   rates = try @tables.exchange_rates.get(from)
   rates.get(to)
