@@ -1,6 +1,9 @@
 // What a passenger can rely on about children's shares, in terms of their booking's breakdown.
 part of pricing
 
+import ./itinerary { Leg }
+import ./trips { Trip }
+
 // Whatever a passenger is charged, it's no more than the charge's full amount for the same flight
 // and fare. Nor is it more than a fellow passenger who's too old for a share is charged there, on
 // the same fare. That claim doesn't mention Due, so it'd catch a mistake shared with the code.
@@ -36,13 +39,7 @@ pub proof fn share_is_within_full_amount(
   prove adults_flight.lists_what_is_due(due_of(tariff, booking, adult), at)
 
   trip = due.trip(charge, at)
-  whole = Charge { ..charge, child_share: none }
-  prove whole.applicable_price(due.journey.legs, at, trip)
-      == charge.applicable_price(due.journey.legs, at, trip) by {
-    unfold whole.applicable_price(due.journey.legs, at, trip)
-    unfold charge.applicable_price(due.journey.legs, at, trip)
-  }
-
+  rates_ignore_shares(charge, Charge { ..charge, child_share: none }, due.journey.legs, at, trip)
   if charge.applicable_price(due.journey.legs, at, trip) is some(applicable) {
     share = charge.expected_share(due.passenger, due.journey.start)
     share_is_within_cost(tariff, applicable, flight.fare, booking.currency, share)
@@ -55,4 +52,71 @@ pub spec fn is_too_old_for_share(charge: Charge, booking: Booking, who: Int) -> 
 
   child = charge.child_share else return true
   not booking.passengers[who].is_under(child.under_age, booking.flights[0].departs.calendar_day())
+}
+
+pub spec fn differ_only_in_share(one: Charge, other: Charge) -> Bool {
+  identical(other, Charge { ..one, child_share: other.child_share })
+}
+
+proof fn rates_ignore_shares(one: Charge, other: Charge, legs: [Leg], at: Int, trip: Trip) {
+  require differ_only_in_share(one, other), trip.first <= at <= trip.last < legs.size
+  claim one.applicable_price(legs, at, trip) == other.applicable_price(legs, at, trip)
+
+  unfold one.applicable_price(legs, at, trip)
+  unfold other.applicable_price(legs, at, trip)
+}
+
+// Adding, changing or removing a charge's share changes nothing that's listed for a passenger who's
+// too old for it. `charges_are_independent` says the same of the stops and the other charges.
+pub proof fn share_changes_nothing_for_adults(
+  one: Tariff,
+  other: Tariff,
+  booking: Booking,
+  by_one: Breakdown,
+  by_other: Breakdown,
+  who: Size,
+  code: Text,
+  at: Size,
+) {
+  require differ_only_in_charges(one, other)
+  require price(one, booking) returns priced and identical(priced, by_one)
+  require price(other, booking) returns repriced and identical(repriced, by_other)
+  require who < booking.passengers.size, at < booking.flights.size
+  require one.tables.charges.has(code), other.tables.charges.has(code)
+
+  spec before = one.tables.charges[code]
+  spec after = other.tables.charges[code]
+  spec one_flight = by_one.tickets[who].flights[at]
+  spec other_flight = by_other.tickets[who].flights[at]
+
+  require differ_only_in_share(before, after)
+  require is_too_old_for_share(before, booking, who), is_too_old_for_share(after, booking, who)
+
+  claim one_flight.charges.get(code) == other_flight.charges.get(code)
+
+  one_due = due_of(one, booking, who)
+  other_due = due_of(other, booking, who)
+  prove one_flight.lists_what_is_due(one_due, at)
+  prove other_flight.lists_what_is_due(other_due, at)
+  is_due_alike_in_full(one_due, other_due, before, after, at)
+  is_due_alike_in_full(one_due, other_due, before, after, one_due.first_of_trip(before, at))
+}
+
+proof fn is_due_alike_in_full(one: Due, other: Due, before: Charge, after: Charge, at: Int) {
+  require differ_only_in_charges(one.tariff, other.tariff), differ_only_in_share(before, after)
+  require identical(one.journey, other.journey), identical(one.passenger, other.passenger)
+  require before.expected_share(one.passenger, one.journey.start) is none
+  require after.expected_share(one.passenger, one.journey.start) is none
+  decreases at
+  claim one.without_limit(before, at) == other.without_limit(after, at)
+  claim one.times_paid_before(before, at) == other.times_paid_before(after, at)
+
+  if 0 <= at < one.journey.legs.size {
+    rates_ignore_shares(before, after, one.journey.legs, at, one.trip(before, at))
+  }
+
+  if at > 0 {
+    is_due_alike_in_full(one, other, before, after, at - 1)
+    is_due_alike_in_full(one, other, before, after, one.first_of_trip(before, at - 1))
+  }
 }
