@@ -61,9 +61,6 @@ pub spec fn differ_only_in_share(one: Charge, other: Charge) -> Bool {
 proof fn rates_ignore_shares(one: Charge, other: Charge, legs: [Leg], at: Int, trip: Trip) {
   require differ_only_in_share(one, other), trip.first <= at <= trip.last < legs.size
   claim one.applicable_price(legs, at, trip) == other.applicable_price(legs, at, trip)
-
-  unfold one.applicable_price(legs, at, trip)
-  unfold other.applicable_price(legs, at, trip)
 }
 
 // Adding, changing or removing a charge's share changes nothing that's listed for a passenger who's
@@ -110,10 +107,6 @@ proof fn is_due_alike_in_full(one: Due, other: Due, before: Charge, after: Charg
   decreases at
   claim one.without_limit(before, at) == other.without_limit(after, at)
   claim one.times_paid_before(before, at) == other.times_paid_before(after, at)
-
-  if 0 <= at < one.journey.legs.size {
-    rates_ignore_shares(before, after, one.journey.legs, at, one.trip(before, at))
-  }
 
   if at > 0 {
     is_due_alike_in_full(one, other, before, after, at - 1)

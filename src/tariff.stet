@@ -194,9 +194,6 @@ pub proof fn share_is_within_cost(
   spec paid = tariff.expected_cost(price, fare, to, share)
 
   claim (paid is none) == (whole is none) and (paid else 0) <= (whole else 0)
-
-  unfold tariff.expected_cost(price, fare, to, none)
-  unfold tariff.expected_cost(price, fare, to, share)
 }
 
 fn Tariff.exchange_rate(self, from: CurrencyCode, to: CurrencyCode) -> ExchangeRate? {

@@ -229,6 +229,7 @@ pub fn price_ticket(tariff: Tariff, journey: Journey, passenger: Passenger) -> T
 
   var flights = List<FlightPrice>()
   for at in 0..journey.legs.size {
+    // Each tally has counted just the flights that are already priced.
     invariant have_reached(tallies, due, at)
     invariant every code, charge in tariff.tables.charges {
       times_listed(flights, code) == due.times_paid_before(charge, at)
