@@ -3,8 +3,8 @@
 A library that adds taxes and airport fees to a flight itinerary, and a small command that drives
 it. A booking site supplies its own tables and a booking. The library classifies each stop as a
 connection or a stopover, applies the departure, arrival and percentage charges with their
-exemptions and their limits by trip and journey, and returns a breakdown for each passenger and
-flight.
+exemptions, their children's shares and their limits by trip and journey, and returns a breakdown
+for each passenger and flight.
 
 ## The command
 
@@ -62,7 +62,7 @@ The [tables](example/tables.json) have:
 |-|-|
 | `airports` | The country of each airport. |
 | `connection_limits` | The longest wait that's still a connection. `domestic_minutes` applies when the flights on both sides stay within one country, and `international_minutes` otherwise. |
-| `currencies` | Each one's `decimals`. Percentages and conversions into it are rounded to a multiple of `round_to` (1 by default), with a `rounding` of `half_up` (the default), `up` or `down`. |
+| `currencies` | Each one's `decimals`. Percentages, conversions into it and children's shares are rounded to a multiple of `round_to` (1 by default), with a `rounding` of `half_up` (the default), `up` or `down`. |
 | `exchange_rates` | By the charge's currency and then the booking's, in whole units, to 12 places and up to about 9.2 million. A rate is never inverted or chained. |
 | `charges` | By code, in the order in which they're listed on a ticket. |
 | `categories` | Optional. A list of texts, matched exactly. With it, even empty, tables in which a charge exempts another category are refused, and so is a booking in which a passenger has another. |
@@ -77,6 +77,7 @@ A charge appears at most once on a flight. It needs `name`, `on` and `rates`:
 | `connection_limits` | Limits of its own, with both of the fields that the tables' have. They may be shorter or longer. See [Trips](#trips). |
 | `exempt_under_age` | A child below this age on the local date of the first departure doesn't pay. |
 | `exempt_categories` | A passenger in any of these doesn't pay. |
+| `child_share` | A child below its `under_age` pays only its `percent` of the charge. See [Children's shares](#childrens-shares). |
 | `max_per_journey` | Each passenger pays it at most this often, on their earliest flights. |
 | `max_per_trip` | The same, on each trip. With both limits, a flight pays only if neither has been reached, and one that's spared counts toward neither. |
 | `rates` | The first rate that covers a flight sets the price. If none does, there's no charge. |
@@ -88,6 +89,24 @@ nothing isn't listed, and doesn't count toward a limit, so a rate of 0 makes an 
 
 Unknown fields are refused, and so are places and currencies that a charge names and the tables don't
 list. NOTES.md has the finer rules.
+
+## Children's shares
+
+    "exempt_under_age": 2,
+    "child_share": {"under_age": 12, "percent": 50}
+
+With these on a charge, an infant pays nothing, a child of 2 to 11 pays half, and everyone else pays
+in full. Both of a share's fields are required: `under_age` is a whole number from 0 up, and `percent`
+a whole number from 1 to 99. Age is counted as for `exempt_under_age`, and any exemption comes first.
+
+The share is of the charge's price for the same flight and the child's own fare, whether that's fixed,
+converted or a percentage. It's rounded as the booking's currency says, but never to more than an
+adult's amount. Like any charge, it's rounded only once, so it's taken before the adult's amount is
+rounded. At 7.5% of $100.60, which is $7.545, an adult pays $7.55 and a child on half pays $3.77.
+
+A share is listed under the charge's own code and name, and counts as one payment toward its limits.
+One that comes to nothing isn't listed and doesn't count, so the child may then pay on a later flight
+where a limit spares the adults.
 
 ## Broken connections
 
@@ -149,7 +168,12 @@ Proved of `ticket_tax.price`, for any tables and any booking:
   earlier flights haven't used up either limit, and it comes to more than nothing. The first rate
   that covers the flight sets the price.
 - Each cost is in the booking's currency. It's the table's own amount, or the exact percentage or
-  conversion, rounded once by that currency's rule and by less than one step.
+  conversion, rounded once by that currency's rule and by less than one step. A child below a
+  share's age pays that percentage of the exact amount, rounded once in the same way, or the full
+  amount if that's less.
+- A child's share is never more than the charge's full amount for the same flight and fare.
+- If two tables differ only in a charge's share, and both price a booking, then anyone who's too old
+  for a share in either has the same charges, at the same amounts, on each flight.
 - No ticket lists a charge more often than its `max_per_journey`, or on one trip more often than its
   `max_per_trip`. A limit spares a flight only once earlier flights list the charge that often.
 - If two tables differ only in their charges, as in one's connection limits, and both price a
@@ -185,7 +209,8 @@ reach is accepted and never applies, and so is a misspelled category if the tabl
 Only tested:
 
 - The order of a flight's charges. That and the prices are compared with a plain model, on bookings
-  with generated currencies, rounding rules, exchange rates, dates, offsets, ages and categories.
+  with generated currencies, rounding rules, exchange rates, dates, offsets, ages, categories and
+  children's shares.
 - What a receipt says. Its amounts are read back from generated breakdowns, and the rest is tested by
   examples, including a breakdown that was saved before connections could be broken.
 - Which reason a refusal gives, reading JSON, and the command that joins the steps and sets the exit
@@ -194,6 +219,6 @@ Only tested:
 Checked at run time: the ranges of the input's numbers and the form of its codes, as JSON is read.
 
 test/large.sh prices 500 passengers on 200 flights against 500 charges, which takes about a second,
-whether they see 200 trips or one. Each of those names a place or two. The time grows with
-passengers × flights × places named in rates: with two million places and 6 flights, 9 passengers
-take under a second, and 300 take about 20 seconds.
+whether they see 200 trips or one, and for adults or children. Each of those charges names a place or
+two. The time grows with passengers × flights × places named in rates: with two million places and 6
+flights, 9 passengers take under a second, and 300 take about 20 seconds.
