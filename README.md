@@ -153,58 +153,78 @@ duty's connection too, though the receipt doesn't mark it.
 
 ## What's proved, and what's tested
 
-Proved of `ticket_tax.price`, for any tables and any booking:
+These rules are proved of `ticket_tax.price`, for any tables and any booking.
 
-- Each stop is a connection exactly when the time between the two flights' instants is within the
-  limit, whatever their local clocks say.
+Stops and trips:
+
+- A stop is a connection exactly when the real wait is within the tables' limit, whatever the local
+  clocks say.
 - A connection is marked as broken exactly when it changes country or turns back, with the first of
-  those reasons, and a stopover never is.
-- A charge treats a passenger as connecting exactly when the wait is within its own limits, or else
-  the tables', and they neither change country nor turn back.
+  those reasons. A stopover is never marked.
+- A charge treats a passenger as connecting exactly when the wait is within its own limit (or the
+  tables', if it has none), and they neither change country nor turn back.
 - For each charge, each flight is in exactly one trip, which runs on exactly as long as the passenger
-  is connecting. It's domestic exactly when all of its airports are in one country.
-- Each flight of each ticket lists every charge that's due, at its cost, and no other. A charge is
-  due if its rule for connections allows it, a rate covers the flight, the passenger isn't exempt,
-  earlier flights haven't used up either limit, and it comes to more than nothing. The first rate
-  that covers the flight sets the price.
-- Each cost is in the booking's currency. It's the table's own amount, or the exact percentage or
-  conversion, rounded once by that currency's rule and by less than one step. A child below a
-  share's age pays that percentage of the exact amount, rounded once in the same way, or the full
-  amount if that's less.
-- A child's share is never more than the charge's full amount for the same flight and fare.
-- If two tables differ only in a charge's share, and both price a booking, then anyone who's too old
-  for a share in either has the same charges, at the same amounts, on each flight.
-- No ticket lists a charge more often than its `max_per_journey`, or on one trip more often than its
-  `max_per_trip`. A limit spares a flight only once earlier flights list the charge that often.
-- If two tables differ only in their charges, as in one's connection limits, and both price a
-  booking, then its stops are the same, and so is each charge that they share.
+  is connecting. The trip is domestic exactly when all of its airports are in one country.
+
+Which charges are paid:
+
+- Each flight of each ticket lists every charge that's due, and no other. A charge is due if its rule
+  for connections allows it, a rate covers the flight, the passenger isn't exempt, earlier flights
+  haven't used up either limit, and it comes to more than nothing.
 - Nobody pays a charge that exempts their age, their category or the unbroken connection that
-  they're making by its limits.
+  they're making.
 - Someone who flies straight back to the same airport, or on from another country, pays no charge at
   that stop that's only for connections.
-- Each ticket has its passenger's name and fares, and the booking's airports. A flight's fare and
-  listed charges equal its total, the flights' totals equal the ticket's, and the tickets' equal the
-  booking's.
-- A booking gets a price exactly when it's valid, the tables can convert each charge that's due, and
-  its total is at most 2^63 - 1. It's valid if its currency and airports are listed, it has flights
-  whose times are in order, and it has passengers, each born by the first day and with one fare for
-  each flight. If the tables list their categories, each passenger's have to be among them. A flight
-  needn't leave from where the one before it landed.
-- It always ends and never panics, as long as memory doesn't run out.
+- No ticket lists a charge more often than its `max_per_journey`, or on one trip more often than its
+  `max_per_trip`. A limit spares a flight only once earlier flights list the charge that often.
 
-Proved of the steps before and after it:
+How much is paid:
+
+- The first rate that covers a flight sets the price. A fixed price in the booking's currency is
+  charged as it is. A percentage or a conversion is worked out exactly, and rounded once by the rule
+  of the booking's currency, which moves it by less than `round_to`.
+- A child below a share's `under_age` pays its `percent` of the unrounded price, rounded once in the
+  same way, or the full amount if that's less.
+- A child's share is never more than the charge's full amount for the same flight and fare. That
+  holds flight by flight: over a journey, a child can pay more of a limited charge than an adult does.
+  See [Children's shares](#childrens-shares).
+- Each ticket has its passenger's name and fares, and the booking's airports. A flight's fare and
+  listed charges add up to its total, the flights' totals to the ticket's, and the tickets' to the
+  booking's.
+
+When a site edits its charges, and a booking gets a price both before and after:
+
+- Adding, changing or removing one charge changes neither the stops nor what's paid of any other.
+- Adding, changing or removing a child's share changes no charge for a passenger who's too old for it
+  both before and after.
+
+Whether there's a price:
+
+- A booking gets a price exactly when all of these hold:
+  - The tables list its currency and its airports.
+  - It has flights, and their times are in order. One needn't leave from where the last one landed.
+  - It has passengers, each born by the first day and with one fare for each flight.
+  - If the tables list their categories, each passenger's are among them.
+  - The tables can convert each charge that's due.
+  - Its total is at most 2^63 - 1.
+- Pricing always ends and never panics, as long as memory doesn't run out.
+
+These are proved of the steps before and after pricing:
 
 - `Tariff` refuses tables exactly when a charge names a place or a currency that they don't list, or
   exempts a category that their list leaves out. Otherwise it keeps them as they are.
 - A flight's time is read as the instant and the offset that its text gives, to the microsecond.
-- The JSON text that's made from a breakdown means that breakdown.
+- The JSON that the command makes from a breakdown holds that breakdown's values.
 - `format_receipt` never panics, whatever breakdown and tables it's given.
 
-**Where the proofs stop.** They show that the code agrees with src/due.stet and the other spec
-functions, which call none of the code that they judge. Whether those say what this page does is for
-a reader and the tests to check. The proofs take the calendar and the meaning of a time's text from
-Stet's standard library, and can't tell whether a site's tables are right. A rate that no flight can
-reach is accepted and never applies, and so is a misspelled category if the tables have no list.
+**Where the proofs stop.** They show that the code agrees with a separate statement of the rules, in
+src/due.stet and the other spec functions. Whether that says what this page does is for a reader and
+the tests to check. The proofs take the calendar and the meaning of JSON and of a time's text from
+Stet's standard library.
+
+Nor can they tell whether a site's tables are right. These mistakes are accepted, and can give a wrong
+price with no warning: an airport in the wrong country (`UK` where the charges say `GB`), a rate that
+no flight can reach, and a misspelled category if the tables have no list.
 
 Only tested:
 
@@ -216,9 +236,10 @@ Only tested:
 - Which reason a refusal gives, reading JSON, and the command that joins the steps and sets the exit
   code. These are tested by examples, and damaged JSON is tested not to cause a panic.
 
-Checked at run time: the ranges of the input's numbers and the form of its codes, as JSON is read.
+Checked at run time: the ranges of the input's numbers and the form of its codes. A bad one in JSON is
+refused. If a site's own Stet code builds one, such as a share of 100 percent, that code panics.
 
 test/large.sh prices 500 passengers on 200 flights against 500 charges, which takes about a second,
 whether they see 200 trips or one, and for adults or children. Each of those charges names a place or
 two. The time grows with passengers × flights × places named in rates: with two million places and 6
-flights, 9 passengers take under a second, and 300 take about 20 seconds.
+flights, 9 passengers take 1 to 2 seconds, and 300 take 20 to 50.
