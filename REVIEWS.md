@@ -46,3 +46,49 @@ warning. They use the example's tables, with LGW and CDG added where they're nee
 6. **Should a site's own Stet code get a refusal for a number out of range?** Building a `ChildShare`
    with a `percent` of 100 that's known only at run time panics in the site's code, before `Tariff`
    sees it. The same value in JSON is refused.
+
+## 2027-01-08, at 510265e
+
+**No bug found.** This second review looked where the one above didn't. The code is the same, and its
+six questions stand.
+
+### What was tried
+- 1,500 bookings built from known answers, in 12 real time zones. They crossed the date line, New Year
+  and leap days, and the clocks changed during 92 of their stops. Each had a conversion that fell
+  exactly on a half step, or one unit of the rate's last place to either side, between currencies of 0
+  to 4 decimals. Every wait, kind of stop, converted amount and order of charges was right. Shuffling
+  the JSON's keys, and reversing and repeating the passengers, changed nobody's price.
+- About 1,600 inputs with one value replaced by another kind or an unknown field added, and about 90
+  other spellings: exponents, quoted numbers, two prices in one rate, keys repeated through escapes,
+  leap seconds, odd offsets and other encodings. None panicked or was misread.
+- Links, slow pipes, closed input and output, a limit on the output's size, tables replaced during a
+  run, swapped files, and the command piped into itself. Each got the right price or exit code.
+- Names that look like JSON or a receipt's total, and charges with codes such as `total` and `fare`.
+- From another project, 2,000 calls in tasks that shared one `Tariff`, half of them with a bad booking,
+  and saving and reading back generated tables, bookings and breakdowns. The one loss was the offset
+  of a local time before the year 0, which no real booking has.
+- A million exchange rates, and a name with a million accents, each took under a second. With 10,000
+  categories on each of 4 charges and 9 passengers it took 8 seconds, and with 1,000 a tenth of one.
+
+### For the owner to decide
+None of these breaks a written rule, but each could hurt a user. They use the example's files, with
+NCE, CDG and AMS added where they're needed.
+
+7. **Should a real change of planes abroad count as turning back?** NCE to LHR to CDG, with an hour at
+   LHR, pays $114.58 of duty. NCE to LHR to AMS at the same times pays none. The rule asks for this,
+   but README.md's limits of it list only cases that pay too little, and this one pays too much.
+8. **Should a date that's plainly mistyped be refused?** Neither of these gets a warning.
+   - With Kit born on `0018-09-30` and not `2018-09-30`, the child pays the $114.58.
+   - Send the example's last flight to CDG, and have the one before land on `03-09` and not `03-02`.
+     That flight now takes a week, the stopover becomes a connection, and Ann's $114.58 is left off.
+9. **Should a refusal of the tables name the charge or the currency?** With the tables on one line, as
+   a program would write them, nothing in these messages says which entry is wrong.
+   - An `amount` of `7.20` in YC gives `"charges.*.rates[0].price.fixed.amount": must be a whole number`.
+   - An exchange rate of `6.134969325153375e-05`, which is how Python writes 1/16300, gives
+     `"exchange_rates.*.*": is out of range`. It's rightly refused, but for having over 12 places.
+10. **Should README.md say that the library needs `json.decode_strict`?** Its sample uses it, but it
+    says without any condition that unknown fields are refused. A site that calls `json.decode`, with
+    `exempt_under_age` misspelled, gets $2,061.50 and not $1,946.92, since the child pays the duty.
+11. **Should a receipt trust a saved breakdown?** One whose `total` was changed to 1 prints tickets of
+    1,159.96 and 786.96 above a total of 0.01. And if the code GB has since been given to a "Baggage
+    fee", the old duty is printed under that name.
