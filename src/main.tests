@@ -863,6 +863,28 @@ test "a child's share that's null counts as left out" {
     == read_tariff(with_null.replace(`"child_share": null, `, "")).tables
 }
 
+test "a flight of over 48 hours gets a message and no price" with scenarios {
+  with_tool(() => {
+    write_file("edited", example_tables.replace(`"EDI"`, `"CDG": "FR", "EDI"`))
+    a_week_late = example_booking
+      .replace("03-02T07:00", "03-09T07:00")
+      .replace(`"to": "ORD"`, `"to": "CDG"`)
+      .replace("14:15:00-06:00", "13:45:00+01:00")
+    expect_refusal(
+      run_command("--receipt edited -", input: a_week_late),
+      "booking: flight 2 takes more than 48 hours",
+    )
+
+    // The clocks show only 43 hours.
+    a_second_over = flight_json("LHR", "03-01T11:00:00Z", "JFK", "03-03T06:00:01-05:00")
+    ann = `{"name": "Ann", "born": "1990-05-17", "fares": [41000]}`
+    expect_refusal(
+      run_command("--receipt edited -", input: booking_json([a_second_over], [ann])),
+      "booking: flight 1 takes more than 48 hours",
+    )
+  })
+}
+
 test "a missing file or operand exits with 2" with scenarios {
   with_tool(() => {
     expect run_command("x booking")
