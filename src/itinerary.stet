@@ -134,6 +134,13 @@ pub spec fn is_in_order(flights: [Flight]) -> Bool {
     and every at in 1..flights.size { elapsed_between(flights[at - 1], flights[at]) >= 0 }
 }
 
+// Whether each flight really takes 48 hours or less. No local clock is mentioned here.
+pub spec fn has_plausible_durations(flights: [Flight]) -> Bool {
+  every flight in flights {
+    flight.arrives.instant.micros() - flight.departs.instant.micros() <= 48 * 3_600_000_000
+  }
+}
+
 pub spec fn has_known_airports(flights: [Flight], airports: Airports) -> Bool {
   every flight in flights { airports.has(flight.from) and airports.has(flight.to) }
 }

@@ -71,6 +71,7 @@ pub spec fn have_allowed_categories(passengers: [Passenger], tariff: Tariff) -> 
 pub spec fn is_valid(tariff: Tariff, booking: Booking) -> Bool {
   tariff.tables.currencies.has(booking.currency)
     and itinerary.is_in_order(booking.flights)
+    and itinerary.has_plausible_durations(booking.flights)
     and itinerary.has_known_airports(booking.flights, tariff.tables.airports)
     and are_valid_passengers(booking.passengers, expected_journey(tariff, booking))
     and have_allowed_categories(booking.passengers, tariff)
@@ -119,6 +120,11 @@ pub fn price(tariff: Tariff, booking: Booking) -> Breakdown {
   claim succeeds
     == (is_valid(tariff, booking)
       and has_a_price(tariff, expected_journey(tariff, booking), booking.passengers))
+
+  // A mistyped date can't hide more than 48 hours of a priced journey inside one flight.
+  claim if succeeds {
+    every flight in booking.flights { flight.arrives.instant - flight.departs.instant <= 48h }
+  }
 
   // Nobody is quoted a price for a category that the tables' list leaves out.
   claim if succeeds and tariff.tables.categories is some(listed) {
