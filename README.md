@@ -203,6 +203,7 @@ Whether there's a price:
 - A booking gets a price exactly when all of these hold:
   - The tables list its currency and its airports.
   - It has flights, and their times are in order. One needn't leave from where the last one landed.
+  - No flight takes more than 48 hours of real time.
   - It has passengers, each born by the first day and with one fare for each flight.
   - If the tables list their categories, each passenger's are among them.
   - The tables can convert each charge that's due.

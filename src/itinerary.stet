@@ -6,6 +6,9 @@ import ./places { AirportCode, Airports, Place }
 
 pub data Flight { from: AirportCode, to: AirportCode, departs: LocalTime, arrives: LocalTime }
 
+// A flight that takes longer has a mistyped date, which could turn a stopover into a connection.
+const max_flight_hours = 48
+
 pub type Minutes = Int where it >= 0
 
 // The longest waits that still count as connections.
@@ -45,6 +48,7 @@ pub type ItineraryError =
   | unknown_airport(AirportCode)
   | arrives_too_early(flight: Int)
   | departs_too_early(flight: Int)
+  | takes_too_long(flight: Int)
 
 pub ItineraryError is Shown {
   fn text(self) -> Text {
@@ -53,6 +57,7 @@ pub ItineraryError is Shown {
       :unknown_airport(airport) => "the airport {airport} isn't in the tables"
       :arrives_too_early(flight) => "flight {flight} doesn't arrive after it departs"
       :departs_too_early(flight) => "flight {flight} departs before the one before it arrives"
+      :takes_too_long(flight) => "flight {flight} takes more than {max_flight_hours} hours"
     }
   }
 }
@@ -240,8 +245,8 @@ fn locate(airport: AirportCode, airports: Airports) -> Place {
   Place { airport, country }
 }
 
-fn check_order(flights: [Flight]) {
-  claim succeeds == is_in_order(flights)
+fn check_times(flights: [Flight]) {
+  claim succeeds == (is_in_order(flights) and has_plausible_durations(flights))
 
   if flights.is_empty() { fail ItineraryError.no_flights }
   for at, flight in flights {
@@ -252,12 +257,19 @@ fn check_order(flights: [Flight]) {
     if at > 0 and flight.departs.instant < flights[at - 1].arrives.instant {
       fail ItineraryError.departs_too_early(at + 1)
     }
+
+    if flight.arrives.instant - flight.departs.instant > 1h * max_flight_hours {
+      fail ItineraryError.takes_too_long(at + 1)
+    }
   }
 }
 
 // Returns a leg for each flight. The flights have to be in the order in which they're flown.
 pub fn legs_of(flights: [Flight], airports: Airports, limits: ConnectionLimits) -> List<Leg> {
-  claim succeeds == (is_in_order(flights) and has_known_airports(flights, airports))
+  claim succeeds
+    == (is_in_order(flights)
+      and has_plausible_durations(flights)
+      and has_known_airports(flights, airports))
   claim if succeeds { result == expected_legs(flights, airports, limits) }
   claim if succeeds { result.size == flights.size and flights.size > 0 }
   claim if succeeds { result[0].stop_before is none }
@@ -268,7 +280,7 @@ pub fn legs_of(flights: [Flight], airports: Airports, limits: ConnectionLimits) 
     }
   }
 
-  check_order(flights)
+  check_times(flights)
   stops = List.filled_by(
     flights.size - 1,
     at => stop_between(flights[at], flights[at + 1], airports, limits),

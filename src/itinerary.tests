@@ -1,10 +1,14 @@
-import ./helpers { airports, flight, limits }
+import ./helpers { airports, flight, limits, local }
+
+fn shifted(text: Str, by_time: Duration) -> LocalTime {
+  LocalTime { instant: local(text).instant + by_time, offset: 0 }
+}
 
 // The stop between a flight from `origin` to Chicago and one from there to Los Angeles.
 fn chicago_stop(origin: AirportCode, arrives: Str, departs: Str) -> Stop? {
   flights = [
-    flight(origin, "01-01T00:00:00Z", "ORD", arrives),
-    flight("ORD", departs, "LAX", "12-31T00:00:00Z"),
+    Flight { from: origin, to: "ORD", departs: shifted(arrives, -2h), arrives: local(arrives) },
+    Flight { from: "ORD", to: "LAX", departs: local(departs), arrives: shifted(departs, 2h) },
   ]
   legs_of(flights, airports, limits)[1].stop_before
 }
@@ -57,7 +61,12 @@ type AirportPair = (AirportCode, AirportCode)
 fn stop_of(inbound: AirportPair, outbound: AirportPair, departs: Str = "03-01T12:00:00Z") -> Stop {
   flights = [
     flight(inbound.0, "03-01T00:00:00Z", inbound.1, "03-01T10:00:00Z"),
-    flight(outbound.0, departs, outbound.1, "12-31T00:00:00Z"),
+    Flight {
+      from: outbound.0,
+      to: outbound.1,
+      departs: local(departs),
+      arrives: shifted(departs, 2h),
+    },
   ]
   legs_of(flights, airports, limits)[1].stop_before else panic("two flights have a stop")
 }
@@ -111,4 +120,16 @@ test "an itinerary that can't be flown is refused" {
   expect legs_of([out, overlapping], airports, limits) fails :departs_too_early(2)
   expect legs_of([out, instant], airports, limits) fails :arrives_too_early(2)
   expect legs_of([Flight { ..out, to: "SFO" }], airports, limits) fails :unknown_airport("SFO")
+}
+
+test "a flight may take 48 hours and not a microsecond more, whatever the clocks show" {
+  eastward = flight("JFK", "03-01T19:00:00-05:00", "LHR", "03-04T00:00:00Z")
+  westward = flight("LHR", "12-01T11:00:00Z", "JFK", "12-03T06:00:00.000001-05:00")
+  expect legs_of([eastward], airports, limits).size == 1
+  expect legs_of([eastward, westward], airports, limits) fails :takes_too_long(2)
+}
+
+test "a wait between flights has no limit" {
+  expect stop_of(("JFK", "LHR"), ("LHR", "JFK"), "12-31T10:00:00Z")
+    == Stop { kind: :stopover, wait: 24h * 305 }
 }

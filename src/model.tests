@@ -105,13 +105,21 @@ type NoRate {}
 type Small = Int where 0 <= it <= 3
 type Units = Int where 0 <= it <= 100_000
 type Age = Int where 0 <= it <= 18
+type FlightMinutes = Int where 1 <= it <= 48 * 60
 type Category = crew | diplomat | student
 type Categories = List<Category> where it.size <= 2
 type Region = airport(Airport) | country_of(Airport)
 type Millionths = Int where 0 <= it <= 1_500_000
 type SamplePrice = fixed(Units, Coin) | share_of_fare(Millionths) | eighths_of_fare(Small)
 
-data Hop { from: Airport, to: Airport, wait_before: Wait, offsets: (time.Offset, time.Offset) }
+data Hop {
+  from: Airport,
+  to: Airport,
+  wait_before: Wait,
+  minutes: FlightMinutes,
+  offsets: (time.Offset, time.Offset),
+}
+
 data Traveler { year: BirthYear, birthday: DayOfYear, categories: Categories, first_fare: Units }
 data Conditions { from: Region?, to: Region?, route: Route? }
 data SampleRate { flight: Conditions, trip: Conditions?, price: SamplePrice }
@@ -288,14 +296,14 @@ fn first_departure(start: Start) -> LocalTime {
   LocalTime.read(text) else panic("the model's time is malformed")
 }
 
-// Each flight takes two hours. The clocks are set at random.
+// The clocks are set at random.
 fn flights_of(hops: [Hop], start: Start) -> List<Flight> {
   first = first_departure(start)
   var flights = List<Flight>(), now = first.instant
   for at, hop in hops {
     if at > 0 { now += 1m * hop.wait_before.minutes }
     departs = if at == 0 { first } else { written_and_read(now, hop.offsets.0) }
-    now += 2h
+    now += 1m * hop.minutes
     arrives = written_and_read(now, hop.offsets.1)
     flights.push(Flight { from: hop.from.code, to: hop.to.code, departs, arrives })
   }
@@ -510,4 +518,18 @@ test "a list of categories refuses just what it leaves out, and changes no price
   } else {
     expect pricing.price(tariff, booking) == without_list
   }
+}
+
+test "a flight of over 48 hours is refused by its number, wherever it is in the journey" (
+  hops: Hops,
+  start: Start,
+  traveler: Traveler,
+  position: u8,
+) {
+  late = Int(position) % hops.size
+  var flights = flights_of(hops, start)
+  flights[late].arrives.instant = flights[late].departs.instant + 48h + each(1us, 24h * 365)
+  passengers = [passenger_of(traveler, start.era, hops.size)]
+  booking = Booking { currency: "USD", flights, passengers }
+  expect pricing.price(Tariff(tables_with([])), booking) fails :takes_too_long(late + 1)
 }
