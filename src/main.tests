@@ -885,6 +885,44 @@ test "a flight of over 48 hours gets a message and no price" with scenarios {
   })
 }
 
+test "a passenger of 150 or older gets a message and no price" with scenarios {
+  with_tool(() => {
+    expect_refusal(
+      with_booking_edit("2018-09-30", "0018-09-30"),
+      "booking: passenger 2 is 150 years or older when the journey starts",
+    )
+    expect_refusal(
+      with_booking_edit("1990-05-17", "1877-03-01"),
+      "booking: passenger 1 is 150 years or older when the journey starts",
+    )
+  })
+}
+
+test "a flight of just 48 hours gets a price, for someone who turns 150 on it" with scenarios {
+  with_tool(() => {
+    flight = flight_json("JFK", "03-01T19:00:00-05:00", "LHR", "03-04T00:00:00Z")
+    passengers: List<Text> = [
+      `{"name": "Ann", "born": "1877-03-02", "fares": [41000]}`,
+      `{"name": "Kit", "born": "2018-09-30", "fares": [41000]}`,
+    ]
+    expected = """
+      Ann
+        JFK to LHR, base fare  410.00
+          XF Facility charge     4.50
+        Ticket total           414.50
+
+      Kit
+        JFK to LHR, base fare  410.00
+          XF Facility charge     4.50
+        Ticket total           414.50
+
+      Total in USD             829.00
+      """
+    booking = booking_json([flight], passengers).replace("GBP", "USD")
+    expect_receipt(example_tables, booking, expected)
+  })
+}
+
 test "a missing file or operand exits with 2" with scenarios {
   with_tool(() => {
     expect run_command("x booking")
