@@ -59,7 +59,9 @@ pub spec fn expected_journey(tariff: Tariff, booking: Booking) -> Journey {
 
 pub spec fn are_valid_passengers(passengers: [Passenger], journey: Journey) -> Bool {
   passengers.size > 0 and every passenger in passengers {
-    passenger.fares.size == journey.legs.size and not passenger.is_under(0, journey.start)
+    passenger.fares.size == journey.legs.size
+      and not passenger.is_under(0, journey.start)
+      and passenger.is_under(150, journey.start)
   }
 }
 
@@ -124,6 +126,14 @@ pub fn price(tariff: Tariff, booking: Booking) -> Breakdown {
   // A mistyped date can't hide more than 48 hours of a priced journey inside one flight.
   claim if succeeds {
     every flight in booking.flights { flight.arrives.instant - flight.departs.instant <= 48h }
+  }
+
+  // Nobody is priced with a birth year that's after the journey's, or over 150 years before it.
+  // This doesn't mention the rule for ages.
+  claim if succeeds {
+    every passenger in booking.passengers {
+      0 <= booking.flights[0].departs.calendar_day().year - passenger.born.year <= 150
+    }
   }
 
   // Nobody is quoted a price for a category that the tables' list leaves out.
