@@ -204,7 +204,8 @@ Whether there's a price:
   - The tables list its currency and its airports.
   - It has flights, and their times are in order. One needn't leave from where the last one landed.
   - No flight takes more than 48 hours of real time.
-  - It has passengers, each born by the first day and with one fare for each flight.
+  - It has passengers, each with one fare for each flight.
+  - Everyone is born by the first day, and is under 150 on it.
   - If the tables list their categories, each passenger's are among them.
   - The tables can convert each charge that's due.
   - Its total is at most 2^63 - 1.

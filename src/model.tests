@@ -146,13 +146,15 @@ fn DayOfYear.in_year(self, year: Int) -> DayOfYear {
 }
 
 // Counts the birthdays that have come by the first departure.
-fn Traveler.age(self, start: Start) -> Int {
-  birthday = Int(@birthday.in_year(@year))
+fn age_at(start: Start, birth_year: Int, born_on: DayOfYear) -> Int {
+  birthday = Int(born_on.in_year(birth_year))
   today = (start.year, Int(start.day.in_year(start.year)))
   var age = 0
-  while (@year + age + 1, birthday) <= today { age += 1 }
+  while (birth_year + age + 1, birthday) <= today { age += 1 }
   age
 }
+
+fn Traveler.age(self, start: Start) -> Int { age_at(start, @year, @birthday) }
 
 // Whether the stop before the flight `at` is a connection. There's none at either end.
 fn is_connection(hops: [Hop], at: Int, limits: Limits) -> Bool {
@@ -532,4 +534,24 @@ test "a flight of over 48 hours is refused by its number, wherever it is in the 
   passengers = [passenger_of(traveler, start.era, hops.size)]
   booking = Booking { currency: "USD", flights, passengers }
   expect pricing.price(Tariff(tables_with([])), booking) fails :takes_too_long(late + 1)
+}
+
+test "a passenger is refused by their number from their 150th birthday, and no sooner" (
+  hops: Hops,
+  start: Start,
+  travelers: Travelers,
+  position: u8,
+) {
+  eldest = Int(position) % travelers.size
+  (year, birthday) = (start.year - each(149, 150, 151), travelers[eldest].birthday)
+  var passengers = travelers.map(traveler => passenger_of(traveler, start.era, hops.size))
+  passengers[eldest].born = day(date_text(start.era, year, birthday))
+
+  tariff = Tariff(tables_with([]))
+  booking = Booking { currency: "USD", flights: flights_of(hops, start), passengers }
+  if age_at(start, year, birthday) >= 150 {
+    expect pricing.price(tariff, booking) fails :too_old(eldest + 1)
+  } else {
+    expect pricing.price(tariff, booking).tickets.size == travelers.size
+  }
 }

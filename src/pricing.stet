@@ -24,12 +24,16 @@ pub data Breakdown {
 Booking is Json
 Breakdown is Json
 
+// Anyone this old has a mistyped birth year, which could cost a child their exemptions.
+const impossible_age = 150
+
 // Passengers are numbered from 1.
 pub type BookingError =
   | no_passengers
   | wrong_fare_count(passenger: Int)
   | not_born_yet(passenger: Int)
   | unknown_category(passenger: Int, category: Text)
+  | too_old(passenger: Int)
 
 pub BookingError is Shown {
   fn text(self) -> Text {
@@ -39,6 +43,8 @@ pub BookingError is Shown {
       :not_born_yet(passenger) => "passenger {passenger} is born after the journey starts"
       :unknown_category(passenger, category) =>
         "passenger {passenger} is marked \"{category}\", which isn't a listed category"
+      :too_old(passenger) =>
+        "passenger {passenger} is {impossible_age} years or older when the journey starts"
     }
   }
 }
@@ -98,6 +104,8 @@ fn check_passengers(passengers: [Passenger], journey: Journey) {
 
     // A mistyped year would otherwise earn every child's exemption.
     if passenger.born > journey.start { fail BookingError.not_born_yet(at + 1) }
+
+    if passenger.age_on(journey.start) >= impossible_age { fail BookingError.too_old(at + 1) }
   }
 }
 

@@ -29,6 +29,14 @@ fn main() {
 
   _ = ticket_tax.price(tariff, Booking { ..booking, passengers: [] })
     catch ticket_tax.BookingError(reason) { Console.print("refused: {reason}") }
+
+  slow = json.decode_strict<Booking>(booking_json.replace("03-02", "03-09"))
+  _ = ticket_tax.price(tariff, slow)
+    catch ticket_tax.ItineraryError(reason) { Console.print("refused: {reason}") }
+
+  ancient = json.decode_strict<Booking>(booking_json.replace("2018", "0018"))
+  _ = ticket_tax.price(tariff, ancient)
+    catch ticket_tax.BookingError(reason) { Console.print("refused: {reason}") }
 }
 SITE
 
@@ -37,3 +45,5 @@ grep -qx 'total: 194692' out
 grep -qx 'Total in USD  *1,946.92' out
 grep -qx "with a child's share: 194332" out
 grep -qx 'refused: the booking has no passengers' out
+grep -qx 'refused: flight 2 takes more than 48 hours' out
+grep -qx 'refused: passenger 2 is 150 years or older when the journey starts' out
