@@ -923,6 +923,29 @@ test "a flight of just 48 hours gets a price, for someone who turns 150 on it" w
   })
 }
 
+// The example's tables are on one line, as a program writes them.
+fn with_one_line_edit(from: Str, to: Str) -> CommandResult {
+  write_file("edited", example_tables.replace(from, to).replace("\n", ""))
+  run_command("--receipt edited booking")
+}
+
+test "a refusal of the tables says which charge or airport is wrong" with scenarios {
+  with_tool(() => {
+    expect_refusal(
+      with_one_line_edit("720", "7.20"),
+      `tables: "charges.YC.rates[0].price.fixed.amount": must be a whole number`,
+    )
+    expect_refusal(
+      with_one_line_edit(`"JFK": "US"`, `"JFK": "US", "LGW": "gb"`),
+      `tables: "airports.LGW": must be two capital letters`,
+    )
+    expect_refusal(
+      with_one_line_edit(`"JFK": "US"`, `"JFK": "US", "lgw": "GB"`),
+      `tables: "airports.lgw": its name must be three capital letters`,
+    )
+  })
+}
+
 test "a missing file or operand exits with 2" with scenarios {
   with_tool(() => {
     expect run_command("x booking")
