@@ -946,6 +946,64 @@ test "a refusal of the tables says which charge or airport is wrong" with scenar
   })
 }
 
+fn refusal_of(tables: Str) -> Text {
+  _ = read_tariff(tables) catch :refused(message) { return message }
+  panic("the test's tables were accepted")
+}
+
+// Each way to replace `node`, or one value in it, with `true`, which fits nowhere in the tables.
+// Each is that value's path, and the JSON that `node` then has.
+fn with_each_value_wrong(node: json.Node, path: Str) -> List<(Text, Text)> {
+  var ways: List<(Text, Text)> = [(path, "true")]
+  match node.value() {
+    :object(members) => for member in members {
+      for (inner, wrong) in with_each_value_wrong(member.value, "{path}.{member.name}") {
+        var tree = node.tree()
+        expect tree.put(member.name, json.parse(wrong).tree())
+        ways.push((inner, tree.json()))
+      }
+    }
+    :list(_) => {
+      items = node.list(f: item => item.json())
+      for at in 0..items.size {
+        for (inner, wrong) in with_each_value_wrong(node.item(at), "{path}[{at}]") {
+          var edited = copy items
+          edited[at] = wrong
+          ways.push((inner, json.raw_list(edited)))
+        }
+      }
+    }
+    _ => {}
+  }
+
+  ways
+}
+
+test "whichever value in the tables is wrong, the refusal gives its whole path" {
+  tables = json.parse(example_tables)
+  for (path, wrong) in with_each_value_wrong(tables.root(), "")[1..] {
+    expect refusal_of(wrong).starts_with("tables: \"{path.trim_prefix(".")}\": must be ")
+  }
+}
+
+// Each is the path of a table, the text that opens it, and a value that it accepts.
+const tables_of_entries: List<(Text, Text, Text)> = [
+  ("airports", `"airports":{`, `"GB"`),
+  ("currencies", `"currencies":{`, `{"decimals":2}`),
+  ("exchange_rates", `"exchange_rates":{`, `{}`),
+  ("exchange_rates.GBP", `"exchange_rates":{"GBP":{`, "1.5"),
+  ("charges", `"charges":{`, `{"name":"Fee","on":"arrival","rates":[]}`),
+]
+
+test "an entry that's wrong or repeated is named, in any characters" (characters: [Char?; 8]) {
+  code = characters.filter_map(character => character.map(it => "{it}")).join("")
+  (path, opening, valid) = tables_of_entries[each(0..tables_of_entries.size)]
+  key = json.quote(code)
+  entries = each("{key}:true,", "{key}:null,", "{key}:{valid},{key}:{valid},")
+  tables = json.parse(example_tables).json().replace(opening, opening + entries)
+  expect refusal_of(tables).starts_with("tables: \"{path}.{code}\": ")
+}
+
 test "a missing file or operand exits with 2" with scenarios {
   with_tool(() => {
     expect run_command("x booking")
