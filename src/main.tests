@@ -165,17 +165,17 @@ test "tables with a mistake get a message and no price" with scenarios {
     )
     expect_refusal(
       with_tables_edit("max_per_journey", "max_per_tour"),
-      `tables: "charges.*": line 41: the name at column 7 isn't allowed here. `
+      `tables: "charges.XF.max_per_tour": line 41: the name at column 7 isn't allowed here. `
         + "Did you mean max_per_journey?",
     )
-    expect_refusal(with_tables_edit(`"YC"`, `"US"`), `tables: "charges.*, line 36": appears twice`)
+    expect_refusal(with_tables_edit(`"YC"`, `"US"`), `tables: "charges.US, line 36": appears twice`)
     expect_refusal(
       with_tables_edit("1.2731", "0"),
-      `tables: "exchange_rates.*.*, line 10": must be more than 0`,
+      `tables: "exchange_rates.GBP.USD, line 10": must be more than 0`,
     )
     expect_refusal(
       with_tables_edit(`"EDI"`, `"edi"`),
-      `tables: "airports.*, line 2": its name must be three capital letters`,
+      `tables: "airports.edi, line 2": its name must be three capital letters`,
     )
   })
 }
@@ -593,29 +593,29 @@ test "tables with a mistake in a rule for trips get a message and no price" with
     )
     expect_refusal(
       with_duty(banded_duty.replace(`["GB", "FR", "AMS"]`, `[]`)),
-      `tables: "charges.*.rates[1].trip_to, line 8": must name an airport or a country`,
+      `tables: "charges.GB.rates[1].trip_to, line 8": must name an airport or a country`,
     )
     expect_refusal(
       with_duty(banded_duty.replace(`"trip_route": "domestic"`, `"trip_from": []`)),
-      `tables: "charges.*.rates[0].trip_from, line 8": must name an airport or a country`,
+      `tables: "charges.GB.rates[0].trip_from, line 8": must name an airport or a country`,
     )
     expect_refusal(
       with_duty(banded_duty.replace("domestic", "regional")),
-      `tables: "charges.*.rates[0].trip_route, line 8": must be domestic or international`,
+      `tables: "charges.GB.rates[0].trip_route, line 8": must be domestic or international`,
     )
     expect_refusal(
       with_duty(banded_duty_with(`"max_per_trip": -1`)),
-      `tables: "charges.*.max_per_trip, line 8": must be at least 0`,
+      `tables: "charges.GB.max_per_trip, line 8": must be at least 0`,
     )
     expect_refusal(
       with_duty(banded_duty_with(`"connection_limits": {"domestic_minutes": 360}`)),
-      `tables: "charges.*.connection_limits.international_minutes, line 8": is needed`,
+      `tables: "charges.GB.connection_limits.international_minutes, line 8": is needed`,
     )
 
     negative = `"connection_limits": {"domestic_minutes": -1, "international_minutes": 0}`
     expect_refusal(
       with_duty(banded_duty_with(negative)),
-      `tables: "charges.*.connection_limits.domestic_minutes, line 8": must be at least 0`,
+      `tables: "charges.GB.connection_limits.domestic_minutes, line 8": must be at least 0`,
     )
   })
 }
@@ -841,7 +841,7 @@ fn expect_share_refusal(child_share: Str, field: Str, reason: Str) {
   write_file("edited", tokyo_tables(child_share))
   expect_refusal(
     run_command("edited -", input: family_from_tokyo()),
-    "tables: \"charges.*.child_share.{field}, line 8\": {reason}",
+    "tables: \"charges.SW.child_share.{field}, line 8\": {reason}",
   )
 }
 
@@ -1002,6 +1002,33 @@ test "an entry that's wrong or repeated is named, in any characters" (characters
   entries = each("{key}:true,", "{key}:null,", "{key}:{valid},{key}:{valid},")
   tables = json.parse(example_tables).json().replace(opening, opening + entries)
   expect refusal_of(tables).starts_with("tables: \"{path}.{code}\": ")
+}
+
+test "a code that's written with escapes is given without them" {
+  expect refusal_of(`{"charges": {"\u00c9\/1": true}}`)
+    == `tables: "charges.É/1": must be an object`
+}
+
+test "a code is given in full, however long or odd it is" {
+  code: Text = each("X".repeat(101), "A\u{7f}", `A"}],\`, "*, line 7")
+  expect refusal_of(`{"charges": {CODE: {}}}`.replace("CODE", json.quote(code)))
+    == "tables: \"charges.{code}.name\": is needed"
+}
+
+test "a code that has half of a surrogate pair is given with a mark in its place" {
+  expect refusal_of(`{"airports": {"L\ud83dW": "GB"}}`)
+    == "tables: \"airports.L\u{fffd}W\": has half of a surrogate pair"
+}
+
+test "a byte-order mark doesn't change which entry is named" {
+  expect refusal_of("\u{feff}" + `{"charges":{"A":{"exempt_categories":["a",1]}}}`)
+    == `tables: "charges.A.exempt_categories[1]": must be a string`
+}
+
+test "a mistake that's in no entry is refused with its field or its byte" {
+  expect refusal_of(`{"airports": []}`) == `tables: "airports": must be an object`
+  expect refusal_of(`{"airports": {"LGW" "GB"}}`)
+    == "tables: must be JSON, but has a syntax error at byte 20"
 }
 
 test "a missing file or operand exits with 2" with scenarios {
