@@ -1031,6 +1031,18 @@ test "a mistake that's in no entry is refused with its field or its byte" {
     == "tables: must be JSON, but has a syntax error at byte 20"
 }
 
+test "an exchange rate with an exponent and too many places is refused for that" with scenarios {
+  with_tool(() => {
+    rates = `"exchange_rates": {`
+    expect with_one_line_edit(rates, rates + `"IDR": {"USD": 6.1349e-05},`).exit_code == 0
+    expect_refusal(
+      with_one_line_edit(rates, rates + `"IDR": {"USD": 6.134969325153375e-05},`),
+      `tables: "exchange_rates.IDR.USD": must be a number with at most 12 places, `
+        + "above 0 and up to 9223372.036854775807",
+    )
+  })
+}
+
 test "a missing file or operand exits with 2" with scenarios {
   with_tool(() => {
     expect run_command("x booking")
