@@ -1,3 +1,5 @@
+import json
+
 const dollar = Currency { decimals: 2 }
 const yen = Currency { decimals: 0 }
 const dinar = Currency { decimals: 3 }
@@ -83,4 +85,44 @@ test "no amount or rate causes a panic" (
   _ = to.percent_of(amount, percent, share)
   _ = to.convert(amount, from, rate, share)
   _ = to.share_of(amount, share)
+}
+
+type Digits = Int where 1 <= it <= 999_999
+type Places = Int where 1 <= it <= 18
+
+// Ways to write `digits` in JSON, with this many of them after the point.
+fn spellings(digits: Digits, places: Places) -> List<Text> {
+  padded = digits.zero_pad(places + 1)
+  point = padded.size - places
+  plain = "{padded[..point]}.{padded[point..]}"
+  [plain, "{plain}000", json.quote(plain), "{digits}e-{places}", "0.{padded}E+0{point}"]
+}
+
+fn expect_places<T: json.Json + Owned>(
+  most: Int,
+  digits: Digits,
+  places: Places,
+  units_of: fn(T) -> Int,
+) {
+  (scaled, divisor) = (digits * 10.pow(most), 10.pow(places))
+  for number in spellings(digits, places) {
+    if scaled % divisor == 0 {
+      value = json.decode_strict<T>(number)
+      expect units_of(value) == scaled / divisor
+      expect units_of(json.decode_strict<T>(json.encode(value))) == units_of(value)
+    } else {
+      expect json.find_read_error<T>(number) is some(e) and "{e}".contains("at most {most} ")
+    }
+  }
+}
+
+test "an exchange rate is read exactly or refused for its places, however it's written" (
+  digits: Digits,
+  places: Places,
+) {
+  expect_places<ExchangeRate>(12, digits, places, rate => rate.units)
+}
+
+test "so is a percentage" (digits: Digits, places: Places) {
+  expect_places<Percent>(4, digits, places, percent => percent.units)
 }
