@@ -1,5 +1,7 @@
 // Amounts of money, and the calculations that have to round: percentages, conversions and shares.
 // They work out the exact fraction in 128 bits, and then round it once.
+import format
+import json { Json }
 
 // A count of a currency's smallest unit, such as cents.
 pub type Amount = Int where it >= 0
@@ -11,6 +13,31 @@ pub type Share = Int where 1 <= it <= 99
 
 // How many whole units of one currency a whole unit of another one buys.
 pub type ExchangeRate = Decimal(12) where it > 0
+
+// JSON's own reader calls a number with too many places "out of range" if it has an exponent. So
+// these two types give their own reasons, and otherwise read and write as any Decimal does.
+pub Percent is Json {
+  fn put_to(self, edit out: json.Out, _: format.Levels) { out.put_units(@units, 4) }
+
+  fn get_from<I: format.Reader of json.In>(edit input: I, _: format.Levels) -> Percent? {
+    misfit = "must be a number with at most 4 places, from 0 to 922337203685477.5807"
+    units = try input.read_or_unfit(input.units(4), misfit)
+    input.read_or_unfit(if units >= 0 { Percent.units(units) } else { none }, "must be at least 0")
+  }
+}
+
+pub ExchangeRate is Json {
+  fn put_to(self, edit out: json.Out, _: format.Levels) { out.put_units(@units, 12) }
+
+  fn get_from<I: format.Reader of json.In>(edit input: I, _: format.Levels) -> ExchangeRate? {
+    misfit = "must be a number with at most 12 places, above 0 and up to 9223372.036854775807"
+    units = try input.read_or_unfit(input.units(12), misfit)
+    input.read_or_unfit(
+      if units > 0 { ExchangeRate.units(units) } else { none },
+      "must be more than 0",
+    )
+  }
+}
 
 pub type Decimals = Int where 0 <= it <= 4  // ISO 4217 has no currency with more.
 pub type Step = Int where it >= 1

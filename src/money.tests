@@ -126,3 +126,21 @@ test "an exchange rate is read exactly or refused for its places, however it's w
 test "so is a percentage" (digits: Digits, places: Places) {
   expect_places<Percent>(4, digits, places, percent => percent.units)
 }
+
+fn reason_against<T: json.Json + Owned>(number: Str) -> Text? {
+  json.find_read_error<T>(number).map(e => "{e}")
+}
+
+test "an exchange rate has the range that its refusal gives" {
+  expect reason_against<ExchangeRate>(each("1e-12", "9223372.036854775807")) is none
+  expect reason_against<ExchangeRate>(each("0", "-1")) == "must be more than 0"
+  expect reason_against<ExchangeRate>(each("9223372.036854775808", "1e-400", `"1e-13"`, "null"))
+    == "must be a number with at most 12 places, above 0 and up to 9223372.036854775807"
+}
+
+test "a percentage has the range that its refusal gives" {
+  expect reason_against<Percent>(each("0", "922337203685477.5807")) is none
+  expect reason_against<Percent>("-0.0001") == "must be at least 0"
+  expect reason_against<Percent>(each("922337203685477.5808", "1e-400", `"1e-5"`, "null"))
+    == "must be a number with at most 4 places, from 0 to 922337203685477.5807"
+}
