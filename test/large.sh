@@ -62,3 +62,10 @@ sed "s/\"max_per_journey\": 2/&, $share/" tables.json > with_shares.json
 sed 's/1990-01-01/2020-01-01/' booking.json > children.json
 "$PROGRAM" with_shares.json children.json > breakdown
 test "$(grep -c '"total": 2050000$' breakdown)" = 500
+
+# A mistake in the last of the 10,000 airports is named, though the tables are on one line.
+sed 's/"OUP": "US"/"OUP": "us"/' tables.json | tr -d '\n' > one_line.json
+code=0
+"$PROGRAM" one_line.json booking.json 2> refusal || code=$?
+test "$code" = 1
+grep -qF '"airports.OUP": must be two capital letters' refusal
