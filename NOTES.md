@@ -1,12 +1,7 @@
 # Notes
 
 ## Open questions about the spec
-1. Should a child's share be rounded twice? The ticket for `child_share` takes it of "what an adult
-   would be charged", which for a percentage or a conversion has already been rounded. But rule 6
-   says that a charge is rounded once, and the ticket doesn't lift it. So the share is taken of the
-   exact amount, and then rounded. At 7.5% of $100.60, which is $7.545, an adult pays $7.55 and a
-   child on half pays $3.77, where half of $7.55 would round to $3.78. None of the ticket's cases
-   tells the two apart. To round twice, rule 6 needs an exception.
+None.
 
 ## Rules that must always hold
 1. A stop is a connection or a stopover by how long I really wait, whatever the local clocks say.
@@ -25,14 +20,16 @@
 10. One charge's own connection times never change another charge, or what my stops are called.
 11. My child's share of a charge is never more than its full amount for the same flight and fare.
 12. A child's share changes nothing for anyone of that age or older.
+13. No booking gets a price if a flight takes over 48 hours or a passenger is 150 or older, and
+    these limits refuse no other booking.
+14. When the command refuses my tables for one entry, it tells me which.
 
 ## Other rules
 - A journey is the whole itinerary, out and back. Neither a stopover nor a broken connection starts
   a new one.
 - Which of a charge's own two connection limits applies at a stop goes by the two flights beside it,
   as with the tables' limits, and not by whether the whole trip is domestic.
-- A `trip_from`, `trip_to`, `trip_route`, `max_per_trip`, `child_share` or charge's
-  `connection_limits` that's `null` counts as left out.
+- A `max_per_trip`, `child_share` or charge's `connection_limits` that's `null` counts as left out.
 - A child's age counts on the local date of the first departure, for the whole journey.
 - A rate that can never apply is accepted, as when an exception of 0 is listed after the general
   rate, or a `domestic` rate goes from one country to another.
@@ -43,7 +40,10 @@
 - A passenger's category that no charge names is ignored, unless the tables list their categories
   and leave it out. Categories are matched exactly.
 - Tables whose `categories` is `null` have no list, as if the field were left out.
-- A refusal for unlisted categories names just the first one.
+- A refusal names just the first mistake that's found. If that's the currency that several exchange
+  rates are from, it names that currency alone.
+- An exchange rate or a percentage that has too many places, is too large or isn't a number gets one
+  message, which gives both its places and its range. Zeros at its end don't count as places.
 - Fares are never rounded, and nor is a fixed charge that's already in the booking's currency. A
   child's share of such a charge is rounded, but never to more than the charge.
 - A percentage is rounded for each flight and passenger, and not on the sum of the fares.

@@ -29,6 +29,11 @@ It prints JSON, or with `--receipt` a page that begins like this. The example's 
 It exits with 1 if the tables or the booking are refused, 2 for a wrong command line or a file that
 can't be read, and 3 if output was lost.
 
+When it refuses well-formed JSON for one charge, airport, currency or exchange rate, it gives that
+entry's code, or the rate's two currencies:
+
+    ticket-tax: tables: "charges.YC.rates[0].price.fixed.amount": must be a whole number
+
 ## The library
 
 Add it to a Stet project with `stet add DIR airline/ticket_tax`, where DIR is this folder.
@@ -47,6 +52,14 @@ fn full_price(tables_json: Str, booking_json: Str) -> Int {
 }
 ```
 
+**Read the tables and the booking with `json.decode_strict`.** The command refuses unknown fields, and
+a site gets the same only if it reads strictly. The ordinary `json.decode` skips a misspelled field, so
+the library never sees that rule, and gives a wrong price with no warning. With `exempt_under_age`
+misspelled, the example's child pays the duty, and the total is $2,061.50 and not $1,946.92.
+
+`format_receipt` prints a saved breakdown's amounts without checking them, even if they don't add up.
+It takes the charges' names from the tables that it's given, so a reused code gets its new name.
+
 ## The input
 
 **Every amount, in and out, is a whole number of its currency's smallest unit,** such as cents.
@@ -55,6 +68,14 @@ A [booking](example/booking.json) has a `currency`, `flights` whose times have t
 `passengers`. Each passenger has a `name`, a date when they were `born`, one of their `fares` for
 each flight, and optionally `categories`. A journey is the booking's whole itinerary. Give the first
 departure in its airport's own time and not in UTC, since children's ages go by its date.
+
+Two limits catch a date that's plainly mistyped. The command and the library both refuse a booking if:
+
+- **A flight takes more than 48 hours** of real time, whatever the local clocks say. Exactly 48 hours
+  is fine, and a wait between flights has no limit.
+- **A passenger is 150 years or older** on the local date of the first departure.
+
+A smaller slip in a date isn't caught, and can change the price with no warning.
 
 The [tables](example/tables.json) have:
 
@@ -86,9 +107,11 @@ A rate may ask that the flight itself is `from` or `to` one of a list of airport
 that its `route` is `domestic` or `international`. Its `price` is `{"percent": 7.5}` of the flight's
 base fare, to 4 places, or `{"fixed": {"amount": 450, "currency": "USD"}}`. A charge that comes to
 nothing isn't listed, and doesn't count toward a limit, so a rate of 0 makes an exception.
+A rate's condition that's `null` counts as left out, so `"from": null` covers every airport.
 
-Unknown fields are refused, and so are places and currencies that a charge names and the tables don't
-list. NOTES.md has the finer rules.
+Places and currencies that a charge names and the tables don't list are refused. The command refuses
+unknown fields too, but a site has to [read strictly](#the-library) for that. NOTES.md has the finer
+rules.
 
 ## Children's shares
 
@@ -127,6 +150,8 @@ The tables know no distances, so the rule has limits:
 - Only the two flights beside the stop are looked at. JFK to LHR to CDG to JFK never turns back.
 - A change of airports within one country breaks nothing, however far apart they are. Landing at JFK
   and leaving from LAX five minutes later is a connection.
+- It can also charge too much. NCE to LHR to CDG counts as turning back to France, so it pays the
+  example's duty, with only an hour at LHR.
 
 ## Trips
 
@@ -237,6 +262,10 @@ Only tested:
   examples, including a breakdown that was saved before connections could be broken.
 - Which reason a refusal gives, reading JSON, and the command that joins the steps and sets the exit
   code. These are tested by examples, and damaged JSON is tested not to cause a panic.
+- That a refusal names the right flight, passenger or entry of the tables. That's tried on generated
+  bookings and codes, and with each value in the example's tables made wrong in turn.
+- That an exchange rate or a percentage is read exactly, or else refused for its places. That's tried
+  on generated numbers, each written in several ways.
 
 Checked at run time: the ranges of the input's numbers and the form of its codes. A bad one in JSON is
 refused. If a site's own Stet code builds one, such as a share of 100 percent, that code panics.

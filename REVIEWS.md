@@ -1,5 +1,8 @@
 # Reviews
 
+The owner has answered all eleven questions below. 8 and 9 led to fixes, and the rest are settled as
+the program behaved. README.md and NOTES.md say what holds today.
+
 ## 2027-01-08, at 6014e0a
 
 **No bug found.**

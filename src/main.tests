@@ -1043,6 +1043,23 @@ test "an exchange rate with an exponent and too many places is refused for that"
   })
 }
 
+test "a site that doesn't read strictly loses a misspelled exemption" {
+  tables = json.decode<Tables>(example_tables.replace("exempt_under_age", "exempt_undr_age"))
+  expect price_booking(Tariff(tables), example_booking).total == 206_150
+}
+
+test "a change of planes abroad pays the duty, if it leads back to the same country" {
+  tariff = read_tariff(example_tables.replace(`"EDI"`, `"CDG": "FR", "NCE": "FR", "EDI"`))
+  breakdown = ticket_tax.price(tariff, booking_through(["NCE", "LHR", "CDG"], [1h]))
+  expect breakdown.tickets[0].flights[1].charges.get("GB") == 9000
+}
+
+test "a rate that's from null covers every airport" {
+  tariff = read_tariff(example_tables.replace(`["JFK", "ORD"]`, "null"))
+  breakdown = ticket_tax.price(tariff, booking_through(["EDI", "LHR"], []))
+  expect breakdown.tickets[0].flights[0].charges.get("XF") == 353  // $4.50 in pounds.
+}
+
 test "a missing file or operand exits with 2" with scenarios {
   with_tool(() => {
     expect run_command("x booking")
