@@ -7,6 +7,9 @@ import ./money { Amount, Currency, CurrencyCode, Money }
 import ./places { AirportCode, Airports }
 import ./tariff { Tables }
 
+pub const example_tables_json: Str = embed "../example/tables.json"
+pub const example_booking_json: Str = embed "../example/booking.json"
+
 pub const airports: Airports = Map.of_pairs([
   ("LHR", "GB"),
   ("LGW", "GB"),

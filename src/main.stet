@@ -5,7 +5,7 @@ import io
 import json
 import system
 import ticket_tax { Booking, Breakdown, Tables, Tariff }
-import ./json_path
+import ./json_mistakes
 
 // Adds taxes and airport fees to a booking.
 data Options {
@@ -23,20 +23,10 @@ fn read_input(path: Path?) -> List<u8> {
   (io.reader_or_stdin(path).read_all()) catch e { fail Failure.read_failed("{e}") }
 }
 
-// Says what's wrong with the tables, and in which entry. The error's own text is for logs, so it
-// has a * for each code.
-fn describe_mistake(mistake: json.Error, source: [u8]) -> Text {
-  if not mistake.logged_path().contains("*") { return "{mistake}" }
-
-  var place = json_path.of_error(mistake, source)
-  if mistake.logged_path().cut_text(", line ").1 is some(line) { place.add(", line {line}") }
-  "\"{place}\": {mistake.reason}"
-}
-
 // Both files are read strictly, since a misspelled limit or exemption would change the price.
 fn read_tariff(source: [u8]) -> Tariff {
   tables = json.decode_strict<Tables>(source) catch e {
-    fail Failure.refused("tables: {describe_mistake(e, source)}")
+    fail Failure.refused("tables: {json_mistakes.describe(e, source)}")
   }
 
   Tariff(tables) catch e { fail Failure.refused("tables: {e}") }

@@ -1,15 +1,12 @@
 // These tests run the real main on a simulated machine.
 import server/scenarios { CommandResult, run_command, start_command, write_file }
-import ./helpers { day, flights_through }
+import ./helpers { day, example_booking_json, example_tables_json, flights_through }
 import ./money { Amount }
 import ./passengers { Passenger }
 import ./places { AirportCode }
 
-const example_tables: Str = embed "../example/tables.json"
-const example_booking: Str = embed "../example/booking.json"
-
 fn with_tool(scene: fn()) {
-  files = [("tables", example_tables.bytes), ("booking", example_booking.bytes)]
+  files = [("tables", example_tables_json.bytes), ("booking", example_booking_json.bytes)]
   scenarios.run(main, autostart: false, files: files, scene)
 }
 
@@ -31,7 +28,7 @@ test "the example's breakdown is printed as JSON" with scenarios {
         `{"from":"LHR","to":"ORD","fare":36375,"charges":{"YC":720},"total":37095}],`,
         `"total":78696}],"total":194692}`,
       ].join("")
-    expect run_command("tables -", input: example_booking) == printed
+    expect run_command("tables -", input: example_booking_json) == printed
   })
 }
 
@@ -69,7 +66,7 @@ test "the example's breakdown is printed as a receipt" with scenarios {
 
 test "a receipt in yen has no decimals, and charges that are rounded up to tens" with scenarios {
   with_tool(() => {
-    printed = run_command("--receipt tables -", input: example_booking.replace("USD", "JPY"))
+    printed = run_command("--receipt tables -", input: example_booking_json.replace("USD", "JPY"))
     lines = printed.stdout.lines().map(line => line.words().list().join(" "))
     expect lines[1] == "ORD to JFK, base fare 12,900"
     expect lines[2] == "US Transportation tax 970"     // 967.5
@@ -83,7 +80,7 @@ test "a receipt in yen has no decimals, and charges that are rounded up to tens"
 
 test "a name can't add lines or escapes to a receipt" with scenarios {
   with_tool(() => {
-    booking = example_booking.replace("Ann", `A\u001b[2J\nB`)
+    booking = example_booking_json.replace("Ann", `A\u001b[2J\nB`)
     printed = run_command("--receipt tables -", input: booking)
     expect printed.stdout.lines()[0] == "A\u{fffd}[2J\u{fffd}B"
   })
@@ -94,11 +91,11 @@ fn expect_refusal(printed: CommandResult, message: Str) {
 }
 
 fn with_booking_edit(from: Str, to: Str) -> CommandResult {
-  run_command("tables -", input: example_booking.replace(from, to))
+  run_command("tables -", input: example_booking_json.replace(from, to))
 }
 
 fn with_tables_edit(from: Str, to: Str) -> CommandResult {
-  write_file("edited", example_tables.replace(from, to))
+  write_file("edited", example_tables_json.replace(from, to))
   run_command("edited booking")
 }
 
@@ -181,9 +178,9 @@ test "tables with a mistake get a message and no price" with scenarios {
 }
 
 test "an exception of 0 in another currency needs no exchange rate" {
-  var tables = json.decode_strict<Tables>(example_tables.replace("9000", "0"))
+  var tables = json.decode_strict<Tables>(example_tables_json.replace("9000", "0"))
   tables.exchange_rates = Map()
-  breakdown = price_booking(Tariff(tables), example_booking)
+  breakdown = price_booking(Tariff(tables), example_booking_json)
   expect breakdown.tickets[0].flights[2].charges == Map.of_pairs([("YC", 720)])
   expect breakdown.total == 194_692 - 11_458
 }
@@ -400,7 +397,7 @@ fn booking_through(route: [AirportCode], waits: [Duration]) -> Booking {
 }
 
 fn example_duties(booking: Booking) -> List<Int?> {
-  breakdown = ticket_tax.price(read_tariff(example_tables), booking)
+  breakdown = ticket_tax.price(read_tariff(example_tables_json), booking)
   breakdown.tickets[0].flights.map(flight => flight.charges.get("GB"))
 }
 
@@ -865,8 +862,8 @@ test "a child's share that's null counts as left out" {
 
 test "a flight of over 48 hours gets a message and no price" with scenarios {
   with_tool(() => {
-    write_file("edited", example_tables.replace(`"EDI"`, `"CDG": "FR", "EDI"`))
-    a_week_late = example_booking
+    write_file("edited", example_tables_json.replace(`"EDI"`, `"CDG": "FR", "EDI"`))
+    a_week_late = example_booking_json
       .replace("03-02T07:00", "03-09T07:00")
       .replace(`"to": "ORD"`, `"to": "CDG"`)
       .replace("14:15:00-06:00", "13:45:00+01:00")
@@ -919,13 +916,13 @@ test "a flight of just 48 hours gets a price, for someone who turns 150 on it" w
       Total in USD             829.00
       """
     booking = booking_json([flight], passengers).replace("GBP", "USD")
-    expect_receipt(example_tables, booking, expected)
+    expect_receipt(example_tables_json, booking, expected)
   })
 }
 
 // The example's tables are on one line, as a program writes them.
 fn with_one_line_edit(from: Str, to: Str) -> CommandResult {
-  write_file("edited", example_tables.replace(from, to).replace("\n", ""))
+  write_file("edited", example_tables_json.replace(from, to).replace("\n", ""))
   run_command("--receipt edited booking")
 }
 
@@ -946,91 +943,6 @@ test "a refusal of the tables says which charge or airport is wrong" with scenar
   })
 }
 
-fn refusal_of(tables: Str) -> Text {
-  _ = read_tariff(tables) catch :refused(message) { return message }
-  panic("the test's tables were accepted")
-}
-
-// Each way to replace `node`, or one value in it, with `true`, which fits nowhere in the tables.
-// Each is that value's path, and the JSON that `node` then has.
-fn with_each_value_wrong(node: json.Node, path: Str) -> List<(Text, Text)> {
-  var ways: List<(Text, Text)> = [(path, "true")]
-  match node.value() {
-    :object(members) => for member in members {
-      for (inner, wrong) in with_each_value_wrong(member.value, "{path}.{member.name}") {
-        var tree = node.tree()
-        expect tree.put(member.name, json.parse(wrong).tree())
-        ways.push((inner, tree.json()))
-      }
-    }
-    :list(_) => {
-      items = node.list(f: item => item.json())
-      for at in 0..items.size {
-        for (inner, wrong) in with_each_value_wrong(node.item(at), "{path}[{at}]") {
-          var edited = copy items
-          edited[at] = wrong
-          ways.push((inner, json.raw_list(edited)))
-        }
-      }
-    }
-    _ => {}
-  }
-
-  ways
-}
-
-test "whichever value in the tables is wrong, the refusal gives its whole path" {
-  tables = json.parse(example_tables)
-  for (path, wrong) in with_each_value_wrong(tables.root(), "")[1..] {
-    expect refusal_of(wrong).starts_with("tables: \"{path.trim_prefix(".")}\": must be ")
-  }
-}
-
-// Each is the path of a table, the text that opens it, and a value that it accepts.
-const tables_of_entries: List<(Text, Text, Text)> = [
-  ("airports", `"airports":{`, `"GB"`),
-  ("currencies", `"currencies":{`, `{"decimals":2}`),
-  ("exchange_rates", `"exchange_rates":{`, `{}`),
-  ("exchange_rates.GBP", `"exchange_rates":{"GBP":{`, "1.5"),
-  ("charges", `"charges":{`, `{"name":"Fee","on":"arrival","rates":[]}`),
-]
-
-test "an entry that's wrong or repeated is named, in any characters" (characters: [Char?; 8]) {
-  code = characters.filter_map(character => character.map(it => "{it}")).join("")
-  (path, opening, valid) = tables_of_entries[each(0..tables_of_entries.size)]
-  key = json.quote(code)
-  entries = each("{key}:true,", "{key}:null,", "{key}:{valid},{key}:{valid},")
-  tables = json.parse(example_tables).json().replace(opening, opening + entries)
-  expect refusal_of(tables).starts_with("tables: \"{path}.{code}\": ")
-}
-
-test "a code that's written with escapes is given without them" {
-  expect refusal_of(`{"charges": {"\u00c9\/1": true}}`)
-    == `tables: "charges.É/1": must be an object`
-}
-
-test "a code is given in full, however long or odd it is" {
-  code: Text = each("X".repeat(101), "A\u{7f}", `A"}],\`, "*, line 7")
-  expect refusal_of(`{"charges": {CODE: {}}}`.replace("CODE", json.quote(code)))
-    == "tables: \"charges.{code}.name\": is needed"
-}
-
-test "a code that has half of a surrogate pair is given with a mark in its place" {
-  expect refusal_of(`{"airports": {"L\ud83dW": "GB"}}`)
-    == "tables: \"airports.L\u{fffd}W\": has half of a surrogate pair"
-}
-
-test "a byte-order mark doesn't change which entry is named" {
-  expect refusal_of("\u{feff}" + `{"charges":{"A":{"exempt_categories":["a",1]}}}`)
-    == `tables: "charges.A.exempt_categories[1]": must be a string`
-}
-
-test "a mistake that's in no entry is refused with its field or its byte" {
-  expect refusal_of(`{"airports": []}`) == `tables: "airports": must be an object`
-  expect refusal_of(`{"airports": {"LGW" "GB"}}`)
-    == "tables: must be JSON, but has a syntax error at byte 20"
-}
-
 test "an exchange rate with an exponent and too many places is refused for that" with scenarios {
   with_tool(() => {
     rates = `"exchange_rates": {`
@@ -1044,18 +956,18 @@ test "an exchange rate with an exponent and too many places is refused for that"
 }
 
 test "a site that doesn't read strictly loses a misspelled exemption" {
-  tables = json.decode<Tables>(example_tables.replace("exempt_under_age", "exempt_undr_age"))
-  expect price_booking(Tariff(tables), example_booking).total == 206_150
+  tables = json.decode<Tables>(example_tables_json.replace("exempt_under_age", "exempt_undr_age"))
+  expect price_booking(Tariff(tables), example_booking_json).total == 206_150
 }
 
 test "a change of planes abroad pays the duty, if it leads back to the same country" {
-  tariff = read_tariff(example_tables.replace(`"EDI"`, `"CDG": "FR", "NCE": "FR", "EDI"`))
+  tariff = read_tariff(example_tables_json.replace(`"EDI"`, `"CDG": "FR", "NCE": "FR", "EDI"`))
   breakdown = ticket_tax.price(tariff, booking_through(["NCE", "LHR", "CDG"], [1h]))
   expect breakdown.tickets[0].flights[1].charges.get("GB") == 9000
 }
 
 test "a rate that's from null covers every airport" {
-  tariff = read_tariff(example_tables.replace(`["JFK", "ORD"]`, "null"))
+  tariff = read_tariff(example_tables_json.replace(`["JFK", "ORD"]`, "null"))
   breakdown = ticket_tax.price(tariff, booking_through(["EDI", "LHR"], []))
   expect breakdown.tickets[0].flights[0].charges.get("XF") == 353  // $4.50 in pounds.
 }
@@ -1086,8 +998,8 @@ fn damaged(text: Str, position: u16, new_byte: u8?) -> List<u8> {
 }
 
 test "damaged input is priced or refused, and never causes a panic" (position: u16, new_byte: u8?) {
-  booking = damaged(example_booking, position, new_byte)
-  tables = damaged(example_tables, position, new_byte)
-  _ = price_booking(read_tariff(example_tables), booking) catch :refused(_) {}
-  _ = price_booking(read_tariff(tables), example_booking) catch :refused(_) {}
+  booking = damaged(example_booking_json, position, new_byte)
+  tables = damaged(example_tables_json, position, new_byte)
+  _ = price_booking(read_tariff(example_tables_json), booking) catch :refused(_) {}
+  _ = price_booking(read_tariff(tables), example_booking_json) catch :refused(_) {}
 }

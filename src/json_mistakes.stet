@@ -1,12 +1,26 @@
-// Says where in a JSON text an error is. A json.Error has a path of its own, but that keeps a
-// name's escapes, cuts a long one short, and loses some characters.
+// Says what's wrong with a JSON text, and in which entry, for the person who has to correct it.
 import json
 
 // The place that's been reached in an object or a list that's still open.
 type Step = before_name | member(Text) | item(Int)
 
-// Returns a path such as charges.YC.rates[0].price, with each name in full.
-pub fn of_error(mistake: json.Error, source: [u8]) -> Text {
+// A json.Error's own text is meant for logs, so it has a * for each name that comes from the input:
+// "charges.*.name, line 12": is needed. This returns the same text with those names put back.
+pub fn describe(mistake: json.Error, source: [u8]) -> Text {
+  if not mistake.logged_path().contains("*") { return "{mistake}" }
+  "\"{full_path(mistake, source)}{line_suffix(mistake)}\": {mistake.reason}"
+}
+
+// Returns a text such as ", line 12". The error has no field for its line, so that's cut from the
+// end of its logged path. There's none on the first line, or where the reason gives the line.
+fn line_suffix(mistake: json.Error) -> Text {
+  line = mistake.logged_path().cut_text(", line ").1 else return ""
+  ", line {line}"
+}
+
+// Returns a path such as charges.YC.rates[0].price. It's read from the source, since the error's
+// own `path` keeps a name's escapes, cuts a long one short, and loses some characters.
+fn full_path(mistake: json.Error, source: [u8]) -> Text {
   offset = mistake.offset else return mistake.path
   var steps = steps_to(offset, source)
 
