@@ -1,14 +1,20 @@
 // Values that the tests of several modules share.
+import json
 import time
 import ./charges { Charge, Price }
 import ./itinerary { ConnectionLimits, Flight }
 import ./local_time { LocalTime }
 import ./money { Amount, Currency, CurrencyCode, Money }
+import ./passengers { Passenger }
 import ./places { AirportCode, Airports }
+import ./pricing { Booking }
 import ./tariff { Tables }
 
 pub const example_tables_json: Str = embed "../example/tables.json"
 pub const example_booking_json: Str = embed "../example/booking.json"
+
+pub fn example_tables() -> Tables { json.decode_strict<Tables>(example_tables_json) }
+pub fn example_booking() -> Booking { json.decode_strict<Booking>(example_booking_json) }
 
 pub const airports: Airports = Map.of_pairs([
   ("LHR", "GB"),
@@ -51,6 +57,11 @@ pub fn flights_through(route: [AirportCode], waits: [Duration]) -> List<Flight> 
   }
 
   flights
+}
+
+// An adult.
+pub fn ann(fares: [Amount]) -> Passenger {
+  Passenger { name: "Ann", born: day("1990-05-17"), fares }
 }
 
 pub fn fixed(amount: Amount, currency: CurrencyCode) -> Price { :fixed(Money { amount, currency }) }

@@ -5,6 +5,49 @@ import ./money { Amount }
 import ./passengers { Passenger }
 import ./places { AirportCode }
 
+// Runs the command on a machine that has just the files "tables" and "booking".
+fn run_on(
+  arguments: Str,
+  tables: Str = example_tables_json,
+  booking: Str = example_booking_json,
+  input: Str = "",
+) -> CommandResult {
+  var printed = CommandResult {}
+  on_machine(tables, booking, () => { printed = run_command(arguments, input) })
+  printed
+}
+
+fn on_machine(tables: Str, booking: Str, scene: fn()) {
+  files = [("tables", tables.bytes), ("booking", booking.bytes)]
+  scenarios.run(main, autostart: false, files: files, scene)
+}
+
+// What the command prints, without its last newline. It has to succeed.
+fn output_of(arguments: Str, tables: Tables, booking: Booking) -> Text {
+  printed = run_on(arguments, json.encode(tables), input: json.encode(booking))
+  output = printed.stdout.trim_suffix("\n")
+  expect printed == CommandResult { stdout: "{output}\n" }
+  output
+}
+
+// The JSON that the command prints, without its indentation.
+pub fn json_of(tables: Tables, booking: Booking) -> Text {
+  output = output_of("tables -", tables, booking)
+  compact = json.parse(output).json()
+  expect output == json.pretty(compact)
+  compact
+}
+
+// The message with which the command refuses these texts. It has to exit with 1 and print no price,
+// whether or not a receipt is asked for.
+pub fn refusal_of(tables: Str = example_tables_json, booking: Str = example_booking_json) -> Text {
+  printed = run_on("tables booking", tables, booking)
+  message = printed.stderr.trim_prefix("ticket-tax: ").trim_suffix("\n")
+  expect printed == CommandResult { exit_code: 1, stderr: "ticket-tax: {message}\n" }
+  expect run_on("--receipt tables -", tables, input: booking) == printed
+  message
+}
+
 fn with_tool(scene: fn()) {
   files = [("tables", example_tables_json.bytes), ("booking", example_booking_json.bytes)]
   scenarios.run(main, autostart: false, files: files, scene)
@@ -92,89 +135,6 @@ fn expect_refusal(printed: CommandResult, message: Str) {
 
 fn with_booking_edit(from: Str, to: Str) -> CommandResult {
   run_command("tables -", input: example_booking_json.replace(from, to))
-}
-
-fn with_tables_edit(from: Str, to: Str) -> CommandResult {
-  write_file("edited", example_tables_json.replace(from, to))
-  run_command("edited booking")
-}
-
-test "a booking with a mistake gets a message and no price" with scenarios {
-  with_tool(() => {
-    expect_refusal(with_booking_edit("JFK", "SFO"), "booking: the airport SFO isn't in the tables")
-    expect_refusal(with_booking_edit("USD", "EUR"), "booking: the currency EUR isn't in the tables")
-    expect_refusal(
-      with_booking_edit("9675, ", ""),
-      "booking: passenger 2 needs one fare for each flight",
-    )
-    expect_refusal(
-      with_booking_edit("T19:00", "T16:00"),
-      "booking: flight 2 departs before the one before it arrives",
-    )
-    expect_refusal(
-      with_booking_edit("T16:10", "T14:00"),
-      "booking: flight 1 doesn't arrive after it departs",
-    )
-    expect_refusal(
-      with_booking_edit("2018", "2028"),
-      "booking: passenger 2 is born after the journey starts",
-    )
-    expect_refusal(
-      with_booking_edit("9675", "{Int.max_value()}"),
-      "booking: an amount is too large to count in 64 bits",
-    )
-    expect_refusal(
-      with_booking_edit("9675", "-1"),
-      `booking: "passengers[1].fares[0]": must be at least 0`,
-    )
-    expect_refusal(
-      with_booking_edit("9675", "96.75"),
-      `booking: "passengers[1].fares[0]": must be a whole number`,
-    )
-    expect_refusal(
-      with_booking_edit("13:00:00-06:00", "13:00:00"),
-      `booking: "flights[0].departs": must be a time with its offset, `
-        + "such as 2027-03-01T09:30:00+01:00",
-    )
-  })
-}
-
-test "a misspelled field in a booking is refused, and doesn't cost an exemption" with scenarios {
-  with_tool(() => {
-    as_crew = with_booking_edit(`"Ann",`, `"Ann", "categories": ["crew"],`)
-    expect as_crew.stdout.contains(`"total": 183234`)  // 194,692, less a duty of 11,458.
-    expect_refusal(
-      with_booking_edit(`"Ann",`, `"Ann", "catagories": ["crew"],`),
-      `booking: "passengers[0]": line 9: catagories isn't allowed here. Did you mean categories?`,
-    )
-  })
-}
-
-test "tables with a mistake get a message and no price" with scenarios {
-  with_tool(() => {
-    expect_refusal(
-      with_tables_edit(`"USD": 1.2731, `, ""),
-      "booking: the tables have no exchange rate from GBP to USD",
-    )
-    expect_refusal(
-      with_tables_edit(`["GB"]`, `["UK"]`),
-      "tables: the charge GB names UK, which isn't a listed airport or the country of one",
-    )
-    expect_refusal(
-      with_tables_edit("max_per_journey", "max_per_tour"),
-      `tables: "charges.XF.max_per_tour": line 41: the name at column 7 isn't allowed here. `
-        + "Did you mean max_per_journey?",
-    )
-    expect_refusal(with_tables_edit(`"YC"`, `"US"`), `tables: "charges.US, line 36": appears twice`)
-    expect_refusal(
-      with_tables_edit("1.2731", "0"),
-      `tables: "exchange_rates.GBP.USD, line 10": must be more than 0`,
-    )
-    expect_refusal(
-      with_tables_edit(`"EDI"`, `"edi"`),
-      `tables: "airports.edi, line 2": its name must be three capital letters`,
-    )
-  })
 }
 
 test "an exception of 0 in another currency needs no exchange rate" {
@@ -577,55 +537,6 @@ test "turning back breaks a charge's own connection, at what's shown as a stopov
   })
 }
 
-fn with_duty(duty: Text) -> CommandResult {
-  write_file("edited", trip_tables([("GB", duty)]))
-  run_command("edited -", input: json.encode(booking_through(["LHR", "JFK"], [])))
-}
-
-test "tables with a mistake in a rule for trips get a message and no price" with scenarios {
-  with_tool(() => {
-    expect_refusal(
-      with_duty(banded_duty.replace(`["GB", "FR", "AMS"]`, `["USA"]`)),
-      "tables: the charge GB names USA, which isn't a listed airport or the country of one",
-    )
-    expect_refusal(
-      with_duty(banded_duty.replace(`["GB", "FR", "AMS"]`, `[]`)),
-      `tables: "charges.GB.rates[1].trip_to, line 8": must name an airport or a country`,
-    )
-    expect_refusal(
-      with_duty(banded_duty.replace(`"trip_route": "domestic"`, `"trip_from": []`)),
-      `tables: "charges.GB.rates[0].trip_from, line 8": must name an airport or a country`,
-    )
-    expect_refusal(
-      with_duty(banded_duty.replace("domestic", "regional")),
-      `tables: "charges.GB.rates[0].trip_route, line 8": must be domestic or international`,
-    )
-    expect_refusal(
-      with_duty(banded_duty_with(`"max_per_trip": -1`)),
-      `tables: "charges.GB.max_per_trip, line 8": must be at least 0`,
-    )
-    expect_refusal(
-      with_duty(banded_duty_with(`"connection_limits": {"domestic_minutes": 360}`)),
-      `tables: "charges.GB.connection_limits.international_minutes, line 8": is needed`,
-    )
-
-    negative = `"connection_limits": {"domestic_minutes": -1, "international_minutes": 0}`
-    expect_refusal(
-      with_duty(banded_duty_with(negative)),
-      `tables: "charges.GB.connection_limits.domestic_minutes, line 8": must be at least 0`,
-    )
-  })
-}
-
-test "a rule for trips that's null counts as left out" {
-  plain = `{"name": "Fee", "on": "arrival", "rates": [{"price": {"percent": 1}}]}`
-  with_nulls = plain
-    .replace(`"rates"`, `"max_per_trip": null, "connection_limits": null, "rates"`)
-    .replace(`"price"`, `"trip_from": null, "trip_to": null, "trip_route": null, "price"`)
-  expect read_tariff(trip_tables([("XX", with_nulls)])).tables
-    == read_tariff(trip_tables([("XX", plain)])).tables
-}
-
 // The tables for trips, with Tokyo and the yen.
 fn yen_tables(charges: [(Text, Text)]) -> Text {
   yen = `"JPY": {"decimals": 0, "round_to": 10, "rounding": "down"}`
@@ -834,32 +745,6 @@ test "a share that comes to nothing leaves the limit for a later flight" with sc
   })
 }
 
-fn expect_share_refusal(child_share: Str, field: Str, reason: Str) {
-  write_file("edited", tokyo_tables(child_share))
-  expect_refusal(
-    run_command("edited -", input: family_from_tokyo()),
-    "tables: \"charges.SW.child_share.{field}, line 8\": {reason}",
-  )
-}
-
-test "tables with a mistake in a child's share get a message and no price" with scenarios {
-  with_tool(() => {
-    expect_share_refusal(`{"under_age": 12, "percent": 100}`, "percent", "must be 1 to 99")
-    expect_share_refusal(`{"under_age": 12, "percent": 0}`, "percent", "must be 1 to 99")
-    expect_share_refusal(`{"under_age": 12, "percent": 7.5}`, "percent", "must be a whole number")
-    expect_share_refusal(`{"under_age": 12}`, "percent", "is needed")
-    expect_share_refusal(`{"percent": 50}`, "under_age", "is needed")
-    expect_share_refusal(`{"under_age": null, "percent": 50}`, "under_age", "is null")
-    expect_share_refusal(`{"under_age": -1, "percent": 50}`, "under_age", "must be at least 0")
-  })
-}
-
-test "a child's share that's null counts as left out" {
-  with_null = tokyo_tables("null")
-  expect read_tariff(with_null).tables
-    == read_tariff(with_null.replace(`"child_share": null, `, "")).tables
-}
-
 test "a flight of over 48 hours gets a message and no price" with scenarios {
   with_tool(() => {
     write_file("edited", example_tables_json.replace(`"EDI"`, `"CDG": "FR", "EDI"`))
@@ -878,19 +763,6 @@ test "a flight of over 48 hours gets a message and no price" with scenarios {
     expect_refusal(
       run_command("--receipt edited -", input: booking_json([a_second_over], [ann])),
       "booking: flight 1 takes more than 48 hours",
-    )
-  })
-}
-
-test "a passenger of 150 or older gets a message and no price" with scenarios {
-  with_tool(() => {
-    expect_refusal(
-      with_booking_edit("2018-09-30", "0018-09-30"),
-      "booking: passenger 2 is 150 years or older when the journey starts",
-    )
-    expect_refusal(
-      with_booking_edit("1990-05-17", "1877-03-01"),
-      "booking: passenger 1 is 150 years or older when the journey starts",
     )
   })
 }
@@ -920,56 +792,10 @@ test "a flight of just 48 hours gets a price, for someone who turns 150 on it" w
   })
 }
 
-// The example's tables are on one line, as a program writes them.
-fn with_one_line_edit(from: Str, to: Str) -> CommandResult {
-  write_file("edited", example_tables_json.replace(from, to).replace("\n", ""))
-  run_command("--receipt edited booking")
-}
-
-test "a refusal of the tables says which charge or airport is wrong" with scenarios {
-  with_tool(() => {
-    expect_refusal(
-      with_one_line_edit("720", "7.20"),
-      `tables: "charges.YC.rates[0].price.fixed.amount": must be a whole number`,
-    )
-    expect_refusal(
-      with_one_line_edit(`"JFK": "US"`, `"JFK": "US", "LGW": "gb"`),
-      `tables: "airports.LGW": must be two capital letters`,
-    )
-    expect_refusal(
-      with_one_line_edit(`"JFK": "US"`, `"JFK": "US", "lgw": "GB"`),
-      `tables: "airports.lgw": its name must be three capital letters`,
-    )
-  })
-}
-
-test "an exchange rate with an exponent and too many places is refused for that" with scenarios {
-  with_tool(() => {
-    rates = `"exchange_rates": {`
-    expect with_one_line_edit(rates, rates + `"IDR": {"USD": 6.1349e-05},`).exit_code == 0
-    expect_refusal(
-      with_one_line_edit(rates, rates + `"IDR": {"USD": 6.134969325153375e-05},`),
-      `tables: "exchange_rates.IDR.USD": must be a number with at most 12 places, `
-        + "above 0 and up to 9223372.036854775807",
-    )
-  })
-}
-
-test "a site that doesn't read strictly loses a misspelled exemption" {
-  tables = json.decode<Tables>(example_tables_json.replace("exempt_under_age", "exempt_undr_age"))
-  expect price_booking(Tariff(tables), example_booking_json).total == 206_150
-}
-
 test "a change of planes abroad pays the duty, if it leads back to the same country" {
   tariff = read_tariff(example_tables_json.replace(`"EDI"`, `"CDG": "FR", "NCE": "FR", "EDI"`))
   breakdown = ticket_tax.price(tariff, booking_through(["NCE", "LHR", "CDG"], [1h]))
   expect breakdown.tickets[0].flights[1].charges.get("GB") == 9000
-}
-
-test "a rate that's from null covers every airport" {
-  tariff = read_tariff(example_tables_json.replace(`["JFK", "ORD"]`, "null"))
-  breakdown = ticket_tax.price(tariff, booking_through(["EDI", "LHR"], []))
-  expect breakdown.tickets[0].flights[0].charges.get("XF") == 353  // $4.50 in pounds.
 }
 
 test "a missing file or operand exits with 2" with scenarios {

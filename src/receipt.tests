@@ -1,6 +1,6 @@
 import json
 import ./charges { Charge }
-import ./helpers { example_booking_json, example_tables_json, tables_with }
+import ./helpers { example_booking, example_tables, tables_with }
 import ./pricing { Booking }
 import ./tariff { Tables }
 
@@ -10,8 +10,8 @@ fn lines_of(breakdown: Breakdown, tables: Tables) -> List<Text> {
 }
 
 test "a charge that has since left the tables is listed by its code" {
-  var tables = json.decode_strict<Tables>(example_tables_json)
-  breakdown = pricing.price(Tariff(tables), json.decode_strict<Booking>(example_booking_json))
+  var tables = example_tables()
+  breakdown = pricing.price(Tariff(tables), example_booking())
   tables.charges.retain((code, _) => code != "YC")
   expect lines_of(breakdown, tables)[8..11]
     == ["GB Air passenger duty 114.58", "YC 7.20", "Ticket total 1,159.96"]
@@ -32,7 +32,7 @@ test "a day trip that was saved before connections could be broken prints as it 
     `{"from":"EDI","to":"LHR","fare":5500,"charges":{},"total":5500}],`,
     `"total":12200}],"total":12200}`,
   ].join("")
-  tables = json.decode_strict<Tables>(example_tables_json)
+  tables = example_tables()
   expect lines_of(json.decode_strict<Breakdown>(saved), tables) == [
     "Ann",
     "LHR to EDI, base fare 60.00",
