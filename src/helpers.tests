@@ -23,6 +23,10 @@ pub const airports: Airports = Map.of_pairs([
   ("JFK", "US"),
   ("ORD", "US"),
   ("LAX", "US"),
+  ("DEN", "US"),
+  ("CDG", "FR"),
+  ("NCE", "FR"),
+  ("AMS", "NL"),
   ("NRT", "JP"),
 ])
 
@@ -62,6 +66,11 @@ pub fn flights_through(route: [AirportCode], waits: [Duration]) -> List<Flight> 
 // An adult.
 pub fn ann(fares: [Amount]) -> Passenger {
   Passenger { name: "Ann", born: day("1990-05-17"), fares }
+}
+
+// A child who's 8 in March 2027.
+pub fn kit(fares: [Amount]) -> Passenger {
+  Passenger { name: "Kit", born: day("2018-09-30"), fares }
 }
 
 pub fn fixed(amount: Amount, currency: CurrencyCode) -> Price { :fixed(Money { amount, currency }) }

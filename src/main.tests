@@ -30,6 +30,10 @@ fn output_of(arguments: Str, tables: Tables, booking: Booking) -> Text {
   output
 }
 
+pub fn receipt_of(tables: Tables, booking: Booking) -> Text {
+  output_of("--receipt tables -", tables, booking)
+}
+
 // The JSON that the command prints, without its indentation.
 pub fn json_of(tables: Tables, booking: Booking) -> Text {
   output = output_of("tables -", tables, booking)
@@ -133,10 +137,6 @@ fn expect_refusal(printed: CommandResult, message: Str) {
   expect printed == CommandResult { exit_code: 1, stderr: "ticket-tax: {message}\n" }
 }
 
-fn with_booking_edit(from: Str, to: Str) -> CommandResult {
-  run_command("tables -", input: example_booking_json.replace(from, to))
-}
-
 test "an exception of 0 in another currency needs no exchange rate" {
   var tables = json.decode_strict<Tables>(example_tables_json.replace("9000", "0"))
   tables.exchange_rates = Map()
@@ -144,9 +144,6 @@ test "an exception of 0 in another currency needs no exchange rate" {
   expect breakdown.tickets[0].flights[2].charges == Map.of_pairs([("YC", 720)])
   expect breakdown.total == 194_692 - 11_458
 }
-
-// A duty and an entry fee that exempt connections, and a transfer fee that only they pay.
-const transfer_tables: Str = embed "../test/transfer_tables.json"
 
 fn flight_json(from: Str, departs: Str, to: Str, arrives: Str) -> Text {
   json.object()
@@ -176,177 +173,6 @@ fn expect_json(tables: Str, booking: Str, expected: [Str]) {
   write_file("edited", tables)
   expect run_command("edited -", input: booking)
     == CommandResult { stdout: json.pretty(expected.join("")) + "\n" }
-}
-
-test "a day trip pays duty both ways, and is still one journey" with scenarios {
-  with_tool(() => {
-    flights = [
-      flight_json("LHR", "03-01T08:00:00Z", "EDI", "03-01T09:20:00Z"),
-      flight_json("EDI", "03-01T12:50:00Z", "LHR", "03-01T14:10:00Z"),
-    ]
-    passengers: List<Text> = [
-      `{"name": "Ann", "born": "1990-05-17", "fares": [6000, 5500]}`,
-      `{"name": "Kit", "born": "2018-09-30", "fares": [4500, 4000]}`,
-    ]
-    expected = """
-      Ann
-        LHR to EDI, base fare                  60.00
-          GB Air passenger duty                 7.00
-          EN Entry fee                          3.00
-        (connection of 3h 30m, turning back)
-        EDI to LHR, base fare                  55.00
-          GB Air passenger duty                 7.00
-        Ticket total                          132.00
-
-      Kit
-        LHR to EDI, base fare                  45.00
-          EN Entry fee                          3.00
-        (connection of 3h 30m, turning back)
-        EDI to LHR, base fare                  40.00
-        Ticket total                           88.00
-
-      Total in GBP                            220.00
-      """
-    expect_receipt(transfer_tables, booking_json(flights, passengers), expected)
-  })
-}
-
-test "flying back to the same country within a day pays duty" with scenarios {
-  with_tool(() => {
-    flights = [
-      flight_json("JFK", "03-01T19:00:00-05:00", "LHR", "03-02T07:00:00Z"),
-      flight_json("LHR", "03-03T06:00:00Z", "ORD", "03-03T08:45:00-06:00"),
-    ]
-    ann = `{"name": "Ann", "born": "1990-05-17", "fares": [41000, 48500]}`
-    expected = [
-      `{"currency":"GBP","decimals":2,`,
-      `"stops":[{"kind":"connection","wait_seconds":82800,"broken_by":"turning_back"}],`,
-      `"tickets":[{"passenger":"Ann","flights":[`,
-      `{"from":"JFK","to":"LHR","fare":41000,"charges":{"EN":300},"total":41300},`,
-      `{"from":"LHR","to":"ORD","fare":48500,"charges":{"GB":9000},"total":57500}],`,
-      `"total":98800}],"total":98800}`,
-    ]
-    expect_json(transfer_tables, booking_json(flights, [ann]), expected)
-  })
-}
-
-test "leaving from another country pays duty" with scenarios {
-  with_tool(() => {
-    flights = [
-      flight_json("JFK", "03-01T19:00:00-05:00", "CDG", "03-02T08:00:00+01:00"),
-      flight_json("LHR", "03-02T16:00:00Z", "JFK", "03-02T19:00:00-05:00"),
-    ]
-    ann = `{"name": "Ann", "born": "1990-05-17", "fares": [39000, 42000]}`
-    expected = """
-      Ann
-        JFK to CDG, base fare                     390.00
-        (connection of 9h 00m, changing country)
-        LHR to JFK, base fare                     420.00
-          GB Air passenger duty                    90.00
-        Ticket total                              900.00
-
-      Total in GBP                                900.00
-      """
-    expect_receipt(transfer_tables, booking_json(flights, [ann]), expected)
-  })
-}
-
-test "changing airports, and turning back after a stopover, break nothing" with scenarios {
-  with_tool(() => {
-    flights = [
-      flight_json("JFK", "03-01T19:00:00-05:00", "LHR", "03-02T07:00:00Z"),
-      flight_json("LGW", "03-02T12:00:00Z", "CDG", "03-02T14:10:00+01:00"),
-      flight_json("CDG", "03-03T14:11:00+01:00", "LGW", "03-03T14:20:00Z"),
-      flight_json("LGW", "03-03T16:00:00Z", "EDI", "03-03T17:25:00Z"),
-    ]
-    ann = `{"name": "Ann", "born": "1990-05-17", "fares": [41000, 7000, 7500, 5000]}`
-    expected = [
-      `{"currency":"GBP","decimals":2,"stops":[{"kind":"connection","wait_seconds":18000},`,
-      `{"kind":"stopover","wait_seconds":86460},{"kind":"connection","wait_seconds":6000}],`,
-      `"tickets":[{"passenger":"Ann","flights":[`,
-      `{"from":"JFK","to":"LHR","fare":41000,"charges":{},"total":41000},`,
-      `{"from":"LGW","to":"CDG","fare":7000,"charges":{"TF":1200},"total":8200},`,
-      `{"from":"CDG","to":"LGW","fare":7500,"charges":{},"total":7500},`,
-      `{"from":"LGW","to":"EDI","fare":5000,"charges":{"TF":1200,"EN":300},"total":6500}],`,
-      `"total":63200}],"total":63200}`,
-    ]
-    expect_json(transfer_tables, booking_json(flights, [ann]), expected)
-  })
-}
-
-fn tables_listing(categories: [Text]) -> Text {
-  transfer_tables.replace(`"charges"`, `"categories": ` + json.encode(categories) + `, "charges"`)
-}
-
-// Each passenger is a name and their categories.
-fn london_to_new_york(passengers: [(Text, List<Text>)]) -> Text {
-  flight = flight_json("LHR", "03-03T09:00:00Z", "JFK", "03-03T12:00:00-05:00")
-  booking_json([flight], passengers.map(((name, categories)) => {
-    json.object()
-      .text("name", name)
-      .text("born", "1990-05-17")
-      .ints("fares", [42_000])
-      .put("categories", categories)
-      .finish()
-  }))
-}
-
-test "tables that exempt an unlisted category get a message and no price" with scenarios {
-  with_tool(() => {
-    write_file("edited", tables_listing([]))
-    expect_refusal(
-      run_command("edited -", input: london_to_new_york([("Ann", [])])),
-      `tables: the charge GB exempts "crew", which isn't a listed category`,
-    )
-  })
-}
-
-test "listed categories get a price, whether or not a charge names them" with scenarios {
-  with_tool(() => {
-    booking = london_to_new_york([("Ann", ["crew"]), ("Bo", ["student"])])
-    expected = """
-      Ann
-        LHR to JFK, base fare    420.00
-        Ticket total             420.00
-
-      Bo
-        LHR to JFK, base fare    420.00
-          GB Air passenger duty   90.00
-        Ticket total             510.00
-
-      Total in GBP               930.00
-      """
-    expect_receipt(tables_listing(["crew", "student", "crew"]), booking, expected)
-  })
-}
-
-test "a passenger in an unlisted category gets a message and no price" with scenarios {
-  with_tool(() => {
-    write_file("edited", tables_listing(["crew", "student", "crew"]))
-    booking = london_to_new_york([("Ann", ["crew"]), ("Bo", ["student", "Crew"])])
-    expect_refusal(
-      run_command("--receipt edited -", input: booking),
-      `booking: passenger 2 is marked "Crew", which isn't a listed category`,
-    )
-    expect_refusal(
-      with_booking_edit(`"Ann",`, `"Ann", "categories": ["crew "],`),
-      `booking: passenger 1 is marked "crew ", which isn't a listed category`,
-    )
-  })
-}
-
-test "tables with no list of categories ignore one that no charge names" with scenarios {
-  with_tool(() => {
-    expected = """
-      Bo
-        LHR to JFK, base fare    420.00
-          GB Air passenger duty   90.00
-        Ticket total             510.00
-
-      Total in GBP               510.00
-      """
-    expect_receipt(transfer_tables, london_to_new_york([("Bo", ["Crew"])]), expected)
-  })
 }
 
 // Ann's booking in pounds, with a fare of 100.00 for each flight.
@@ -790,12 +616,6 @@ test "a flight of just 48 hours gets a price, for someone who turns 150 on it" w
     booking = booking_json([flight], passengers).replace("GBP", "USD")
     expect_receipt(example_tables_json, booking, expected)
   })
-}
-
-test "a change of planes abroad pays the duty, if it leads back to the same country" {
-  tariff = read_tariff(example_tables_json.replace(`"EDI"`, `"CDG": "FR", "NCE": "FR", "EDI"`))
-  breakdown = ticket_tax.price(tariff, booking_through(["NCE", "LHR", "CDG"], [1h]))
-  expect breakdown.tickets[0].flights[1].charges.get("GB") == 9000
 }
 
 test "a missing file or operand exits with 2" with scenarios {
