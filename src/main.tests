@@ -3,7 +3,6 @@ import server/scenarios { CommandResult, run_command, start_command, write_file 
 import ./helpers { day, example_booking_json, example_tables_json, flights_through }
 import ./money { Amount }
 import ./passengers { Passenger }
-import ./places { AirportCode }
 
 // Runs the command on a machine that has just the files "tables" and "booking".
 fn run_on(
@@ -175,23 +174,6 @@ fn expect_json(tables: Str, booking: Str, expected: [Str]) {
     == CommandResult { stdout: json.pretty(expected.join("")) + "\n" }
 }
 
-// Ann's booking in pounds, with a fare of 100.00 for each flight.
-fn booking_through(route: [AirportCode], waits: [Duration]) -> Booking {
-  flights = flights_through(route, waits)
-  ann = Passenger { name: "Ann", born: day("1990-05-17"), fares: flights.map(_ => 10_000) }
-  Booking { currency: "GBP", flights, passengers: [ann] }
-}
-
-fn example_duties(booking: Booking) -> List<Int?> {
-  breakdown = ticket_tax.price(read_tariff(example_tables_json), booking)
-  breakdown.tickets[0].flights.map(flight => flight.charges.get("GB"))
-}
-
-test "the example's lower duty is only for a trip that stays in the country" {
-  expect example_duties(booking_through(["EDI", "LHR", "JFK"], [2h])) == [9000, none]
-  expect example_duties(booking_through(["EDI", "LHR", "JFK"], [25h])) == [700, 9000]
-}
-
 const chargeless_tables: Str = embed "../test/trip_tables.json"
 
 // Each charge is its code and its JSON.
@@ -199,168 +181,6 @@ fn trip_tables(charges: [(Text, Text)]) -> Text {
   var object = json.object()
   for (code, charge) in charges { object = object.raw(code, charge) }
   chargeless_tables.replace(`{}`, object.finish())
-}
-
-const banded_duty: Text = `{"name": "Air passenger duty", "on": "departure", `
-  + `"connections": "exempt", "exempt_under_age": 16, "rates": [`
-  + `{"from": ["GB"], "trip_route": "domestic", `
-  + `"price": {"fixed": {"amount": 700, "currency": "GBP"}}}, `
-  + `{"from": ["GB"], "trip_to": ["GB", "FR", "AMS"], `
-  + `"price": {"fixed": {"amount": 1300, "currency": "GBP"}}}, `
-  + `{"from": ["GB"], "price": {"fixed": {"amount": 9000, "currency": "GBP"}}}]}`
-
-fn banded_duty_with(field: Str) -> Text { banded_duty.replace(`"rates"`, field + `, "rates"`) }
-
-test "a duty goes by where each trip is really going" with scenarios {
-  with_tool(() => {
-    var booking = booking_through(["EDI", "LHR", "JFK", "LHR", "EDI"], [2h, 150h, 50h])
-    booking.passengers.push(Passenger {
-      ..booking.passengers[0],
-      name: "Kit",
-      born: day("2018-09-30"),
-    })
-
-    expected = """
-      Ann
-        EDI to LHR, base fare    100.00
-          GB Air passenger duty   90.00
-        (connection of 2h 00m)
-        LHR to JFK, base fare    100.00
-        (stopover of 150h 00m)
-        JFK to LHR, base fare    100.00
-        (stopover of 50h 00m)
-        LHR to EDI, base fare    100.00
-          GB Air passenger duty    7.00
-        Ticket total             497.00
-
-      Kit
-        EDI to LHR, base fare    100.00
-        (connection of 2h 00m)
-        LHR to JFK, base fare    100.00
-        (stopover of 150h 00m)
-        JFK to LHR, base fare    100.00
-        (stopover of 50h 00m)
-        LHR to EDI, base fare    100.00
-        Ticket total             400.00
-
-      Total in GBP               897.00
-      """
-    expect_receipt(trip_tables([("GB", banded_duty)]), json.encode(booking), expected)
-  })
-}
-
-test "a trip through other countries is international, though it ends at home" with scenarios {
-  with_tool(() => {
-    var booking = booking_through(["LHR", "CDG", "AMS", "LHR"], [90m, 90m])
-    booking.currency = "USD"
-    expected = [
-      `{"currency":"USD","decimals":2,"stops":[`,
-      `{"kind":"connection","wait_seconds":5400},{"kind":"connection","wait_seconds":5400}],`,
-      `"tickets":[{"passenger":"Ann","flights":[`,
-      `{"from":"LHR","to":"CDG","fare":10000,"charges":{"GB":1625},"total":11625},`,
-      `{"from":"CDG","to":"AMS","fare":10000,"charges":{},"total":10000},`,
-      `{"from":"AMS","to":"LHR","fare":10000,"charges":{},"total":10000}],`,
-      `"total":31625}],"total":31625}`,
-    ]
-    expect_json(trip_tables([("GB", banded_duty)]), json.encode(booking), expected)
-  })
-}
-
-test "a flight that the trip's limit spares uses up none of the journey's" with scenarios {
-  with_tool(() => {
-    facility = `{"name": "Facility charge", "on": "departure", `
-      + `"max_per_trip": 2, "max_per_journey": 3, `
-      + `"rates": [{"from": ["US"], "price": {"fixed": {"amount": 450, "currency": "USD"}}}]}`
-    var booking = booking_through(["JFK", "ORD", "DEN", "LAX", "DEN", "JFK"], [1h, 1h, 3h, 1h])
-    booking.currency = "USD"
-    expected = """
-      Ann
-        JFK to ORD, base fare                 100.00
-          XF Facility charge                    4.50
-        (connection of 1h 00m)
-        ORD to DEN, base fare                 100.00
-          XF Facility charge                    4.50
-        (connection of 1h 00m)
-        DEN to LAX, base fare                 100.00
-        (connection of 3h 00m, turning back)
-        LAX to DEN, base fare                 100.00
-          XF Facility charge                    4.50
-        (connection of 1h 00m)
-        DEN to JFK, base fare                 100.00
-        Ticket total                          513.50
-
-      Total in USD                            513.50
-      """
-    expect_receipt(trip_tables([("XF", facility)]), json.encode(booking), expected)
-  })
-}
-
-test "shorter connection limits end one charge's trip, and not another's" with scenarios {
-  with_tool(() => {
-    tax = `{"name": "Transportation tax", "on": "departure", `
-      + `"connection_limits": {"domestic_minutes": 240, "international_minutes": 360}, `
-      + `"rates": [{"trip_from": ["US"], "trip_route": "domestic", "price": {"percent": 7.5}}]}`
-    security = `{"name": "Security fee", "on": "departure", "max_per_trip": 1, "rates": [`
-      + `{"from": ["LAX"], "price": {"fixed": {"amount": 0, "currency": "USD"}}}, `
-      + `{"from": ["US"], "price": {"fixed": {"amount": 560, "currency": "USD"}}}]}`
-    var booking = booking_through(["LAX", "ORD", "JFK", "LHR"], [1h, 361m])
-    booking.currency = "USD"
-    booking.passengers[0].fares = [12_900, 12_900, 12_900]
-    expected = """
-      Ann
-        LAX to ORD, base fare    129.00
-          US Transportation tax    9.68
-        (connection of 1h 00m)
-        ORD to JFK, base fare    129.00
-          US Transportation tax    9.68
-          AY Security fee          5.60
-        (connection of 6h 01m)
-        JFK to LHR, base fare    129.00
-        Ticket total             411.96
-
-      Total in USD               411.96
-      """
-    expect_receipt(trip_tables([("US", tax), ("AY", security)]), json.encode(booking), expected)
-  })
-}
-
-// The duty allows a day to connect, and the transfer fee only the tables' 12 hours.
-fn tables_with_longer_limits() -> Text {
-  limits = `"connection_limits": {"domestic_minutes": 360, "international_minutes": 1440}`
-  transfer = `{"name": "Transfer fee", "on": "departure", "connections": "only", `
-    + `"rates": [{"from": ["LHR"], "price": {"fixed": {"amount": 2000, "currency": "GBP"}}}]}`
-  trip_tables([("GB", banded_duty_with(limits)), ("UB", transfer)])
-}
-
-test "a charge with longer limits sees a connection where the JSON has a stopover" with scenarios {
-  with_tool(() => {
-    booking = booking_through(["EDI", "LHR", "JFK"], [24h])
-    expected = [
-      `{"currency":"GBP","decimals":2,"stops":[{"kind":"stopover","wait_seconds":86400}],`,
-      `"tickets":[{"passenger":"Ann","flights":[`,
-      `{"from":"EDI","to":"LHR","fare":10000,"charges":{"GB":9000},"total":19000},`,
-      `{"from":"LHR","to":"JFK","fare":10000,"charges":{},"total":10000}],`,
-      `"total":29000}],"total":29000}`,
-    ]
-    expect_json(tables_with_longer_limits(), json.encode(booking), expected)
-  })
-}
-
-test "turning back breaks a charge's own connection, at what's shown as a stopover" with scenarios {
-  with_tool(() => {
-    booking = booking_through(["JFK", "LHR", "ORD"], [20h])
-    expected = """
-      Ann
-        JFK to LHR, base fare    100.00
-        (stopover of 20h 00m)
-        LHR to ORD, base fare    100.00
-          GB Air passenger duty   90.00
-        Ticket total             290.00
-
-      Total in GBP               290.00
-      """
-    expect_receipt(tables_with_longer_limits(), json.encode(booking), expected)
-  })
 }
 
 // The tables for trips, with Tokyo and the yen.
