@@ -1,7 +1,7 @@
 // Values that the tests of several modules share.
 import json
 import time
-import ./charges { Charge, Price }
+import ./charges { Charge, ChildShare, Price }
 import ./itinerary { ConnectionLimits, Flight }
 import ./local_time { LocalTime }
 import ./money { Amount, Currency, CurrencyCode, Money }
@@ -72,6 +72,8 @@ pub fn ann(fares: [Amount]) -> Passenger {
 pub fn kit(fares: [Amount]) -> Passenger {
   Passenger { name: "Kit", born: day("2018-09-30"), fares }
 }
+
+pub const half_under_12 = ChildShare { under_age: 12, percent: 50 }
 
 pub fn fixed(amount: Amount, currency: CurrencyCode) -> Price { :fixed(Money { amount, currency }) }
 

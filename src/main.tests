@@ -1,8 +1,6 @@
 // These tests run the real main on a simulated machine.
 import server/scenarios { CommandResult, run_command, start_command, write_file }
 import ./helpers { day, example_booking_json, example_tables_json, flights_through }
-import ./money { Amount }
-import ./passengers { Passenger }
 
 // Runs the command on a machine that has just the files "tables" and "booking".
 fn run_on(
@@ -165,230 +163,6 @@ fn expect_receipt(tables: Str, booking: Str, expected: Str) {
   write_file("edited", tables)
   expect run_command("--receipt edited -", input: booking)
     == CommandResult { stdout: expected + "\n" }
-}
-
-// `expected` is the JSON in pieces, without its whitespace.
-fn expect_json(tables: Str, booking: Str, expected: [Str]) {
-  write_file("edited", tables)
-  expect run_command("edited -", input: booking)
-    == CommandResult { stdout: json.pretty(expected.join("")) + "\n" }
-}
-
-const chargeless_tables: Str = embed "../test/trip_tables.json"
-
-// Each charge is its code and its JSON.
-fn trip_tables(charges: [(Text, Text)]) -> Text {
-  var object = json.object()
-  for (code, charge) in charges { object = object.raw(code, charge) }
-  chargeless_tables.replace(`{}`, object.finish())
-}
-
-// The tables for trips, with Tokyo and the yen.
-fn yen_tables(charges: [(Text, Text)]) -> Text {
-  yen = `"JPY": {"decimals": 0, "round_to": 10, "rounding": "down"}`
-  trip_tables(charges)
-    .replace(`"EDI": "GB"`, `"NRT": "JP", "EDI": "GB"`)
-    .replace(`"USD": { "decimals": 2 }`, `"USD": { "decimals": 2 }, ` + yen)
-}
-
-const half_under_12: Str = `{"under_age": 12, "percent": 50}`
-
-fn tokyo_tables(child_share: Str) -> Text {
-  facility = `{"name": "Facility charge", "on": "departure", "exempt_under_age": 2, `
-    + `"child_share": `
-    + child_share
-    + `, `
-    + `"rates": [{"from": ["NRT"], "price": {"fixed": {"amount": 2460, "currency": "JPY"}}}]}`
-  tourist = `{"name": "Tourist tax", "on": "departure", `
-    + `"rates": [{"from": ["JP"], "price": {"fixed": {"amount": 1000, "currency": "JPY"}}}]}`
-  yen_tables([("SW", facility), ("TK", tourist)])
-}
-
-fn family_from_tokyo() -> Text {
-  json.encode(Booking {
-    currency: "JPY",
-    flights: flights_through(["NRT", "LAX"], []),
-    passengers: [
-      Passenger { name: "Ann", born: day("1990-05-17"), fares: [80_000] },
-      Passenger { name: "Kit", born: day("2018-09-30"), fares: [80_000] },
-      Passenger { name: "Bo", born: day("2026-01-10"), fares: [80_000] },
-    ],
-  })
-}
-
-test "an adult pays in full, a child half and an infant nothing" with scenarios {
-  with_tool(() => {
-    expected = """
-      Ann
-        NRT to LAX, base fare   80,000
-          SW Facility charge     2,460
-          TK Tourist tax         1,000
-        Ticket total            83,460
-
-      Kit
-        NRT to LAX, base fare   80,000
-          SW Facility charge     1,230
-          TK Tourist tax         1,000
-        Ticket total            82,230
-
-      Bo
-        NRT to LAX, base fare   80,000
-          TK Tourist tax         1,000
-        Ticket total            81,000
-
-      Total in JPY             246,690
-      """
-    expect_receipt(tokyo_tables(half_under_12), family_from_tokyo(), expected)
-  })
-}
-
-test "a birthday during the journey doesn't end a child's share" with scenarios {
-  with_tool(() => {
-    facility = `{"name": "Facility charge", "on": "departure", `
-      + `"child_share": {"under_age": 12, "percent": 50}, `
-      + `"rates": [{"price": {"fixed": {"amount": 455, "currency": "USD"}}}]}`
-    booking = Booking {
-      currency: "USD",
-      flights: flights_through(["JFK", "ORD", "JFK"], [150h]),
-      passengers: [
-        Passenger { name: "Lee", born: day("2015-03-01"), fares: [10_000, 10_000] },
-        Passenger { name: "Max", born: day("2015-03-02"), fares: [10_000, 10_000] },
-      ],
-    }
-
-    expected = """
-      Lee
-        JFK to ORD, base fare   100.00
-          XF Facility charge      4.55
-        (stopover of 150h 00m)
-        ORD to JFK, base fare   100.00
-          XF Facility charge      4.55
-        Ticket total            209.10
-
-      Max
-        JFK to ORD, base fare   100.00
-          XF Facility charge      2.28
-        (stopover of 150h 00m)
-        ORD to JFK, base fare   100.00
-          XF Facility charge      2.28
-        Ticket total            204.56
-
-      Total in USD              413.66
-      """
-    expect_receipt(trip_tables([("XF", facility)]), json.encode(booking), expected)
-  })
-}
-
-test "a converted charge and a percentage each have a share and an age of their own"
-    with scenarios {
-  with_tool(() => {
-    service = `{"name": "Service charge", "on": "departure", `
-      + `"child_share": {"under_age": 16, "percent": 25}, `
-      + `"rates": [{"price": {"fixed": {"amount": 2400, "currency": "GBP"}}}]}`
-    sales = `{"name": "Sales tax", "on": "departure", `
-      + `"child_share": {"under_age": 12, "percent": 75}, "rates": [{"price": {"percent": 7.5}}]}`
-    booking = Booking {
-      currency: "USD",
-      flights: flights_through(["LHR", "JFK"], []),
-      passengers: [
-        Passenger { name: "Ann", born: day("1990-05-17"), fares: [40_000] },
-        Passenger { name: "Kit", born: day("2018-09-30"), fares: [32_000] },
-        Passenger { name: "Sam", born: day("2013-06-01"), fares: [40_000] },
-      ],
-    }
-
-    expected = [
-      `{"currency":"USD","decimals":2,"stops":[],"tickets":[{"passenger":"Ann","flights":[`,
-      `{"from":"LHR","to":"JFK","fare":40000,"charges":{"UB":3000,"VT":3000},"total":46000}],`,
-      `"total":46000},{"passenger":"Kit","flights":[`,
-      `{"from":"LHR","to":"JFK","fare":32000,"charges":{"UB":750,"VT":1800},"total":34550}],`,
-      `"total":34550},{"passenger":"Sam","flights":[`,
-      `{"from":"LHR","to":"JFK","fare":40000,"charges":{"UB":750,"VT":3000},"total":43750}],`,
-      `"total":43750}],"total":124300}`,
-    ]
-    expect_json(trip_tables([("UB", service), ("VT", sales)]), json.encode(booking), expected)
-  })
-}
-
-test "a share counts as a whole payment, and an exempt category pays none" with scenarios {
-  with_tool(() => {
-    facility = `{"name": "Facility charge", "on": "departure", `
-      + `"max_per_trip": 1, "max_per_journey": 2, "exempt_categories": ["escorted"], `
-      + `"child_share": {"under_age": 12, "percent": 50}, `
-      + `"rates": [{"price": {"fixed": {"amount": 450, "currency": "USD"}}}]}`
-    fares: List<Amount> = [10_000, 10_000, 10_000, 10_000]
-    booking = Booking {
-      currency: "USD",
-      flights: flights_through(["JFK", "ORD", "LAX", "ORD", "JFK"], [90m, 150h, 150h]),
-      passengers: [
-        Passenger { name: "Kit", born: day("2018-09-30"), fares },
-        Passenger { name: "Jo", born: day("2019-04-02"), categories: ["escorted"], fares },
-      ],
-    }
-
-    expected = """
-      Kit
-        JFK to ORD, base fare   100.00
-          XF Facility charge      2.25
-        (connection of 1h 30m)
-        ORD to LAX, base fare   100.00
-        (stopover of 150h 00m)
-        LAX to ORD, base fare   100.00
-          XF Facility charge      2.25
-        (stopover of 150h 00m)
-        ORD to JFK, base fare   100.00
-        Ticket total            404.50
-
-      Jo
-        JFK to ORD, base fare   100.00
-        (connection of 1h 30m)
-        ORD to LAX, base fare   100.00
-        (stopover of 150h 00m)
-        LAX to ORD, base fare   100.00
-        (stopover of 150h 00m)
-        ORD to JFK, base fare   100.00
-        Ticket total            400.00
-
-      Total in USD              804.50
-      """
-    expect_receipt(trip_tables([("XF", facility)]), json.encode(booking), expected)
-  })
-}
-
-test "a share that comes to nothing leaves the limit for a later flight" with scenarios {
-  with_tool(() => {
-    security = `{"name": "Security fee", "on": "departure", "max_per_journey": 1, `
-      + `"child_share": {"under_age": 12, "percent": 50}, "rates": [`
-      + `{"from": ["NRT"], "price": {"fixed": {"amount": 10, "currency": "JPY"}}}, `
-      + `{"price": {"fixed": {"amount": 30, "currency": "JPY"}}}]}`
-    booking = Booking {
-      currency: "JPY",
-      flights: flights_through(["NRT", "LAX", "JFK"], [2h]),
-      passengers: [
-        Passenger { name: "Ann", born: day("1990-05-17"), fares: [10_000, 10_000] },
-        Passenger { name: "Kit", born: day("2018-09-30"), fares: [10_000, 10_000] },
-      ],
-    }
-
-    expected = """
-      Ann
-        NRT to LAX, base fare   10,000
-          HJ Security fee           10
-        (connection of 2h 00m)
-        LAX to JFK, base fare   10,000
-        Ticket total            20,010
-
-      Kit
-        NRT to LAX, base fare   10,000
-        (connection of 2h 00m)
-        LAX to JFK, base fare   10,000
-          HJ Security fee           10
-        Ticket total            20,010
-
-      Total in JPY              40,020
-      """
-    expect_receipt(yen_tables([("HJ", security)]), json.encode(booking), expected)
-  })
 }
 
 test "a flight of over 48 hours gets a message and no price" with scenarios {

@@ -1,5 +1,5 @@
 import ./charges { Charge, ChildShare, Rate }
-import ./helpers { day, fixed, flight, tables_with }
+import ./helpers { day, fixed, flight, half_under_12, tables_with }
 import ./itinerary { ConnectionLimits }
 
 // A connection in London, a stopover in New York, and a flight home.
@@ -200,8 +200,6 @@ test "a flight that a trip's limit spares needs no exchange rate" {
   expect paid(charge, adult()) fails :no_exchange_rate("JPY", "USD")
   expect paid(Charge { ..charge, max_per_trip: 1 }, adult()) == [100, none, 100]
 }
-
-const half_under_12 = ChildShare { under_age: 12, percent: 50 }
 
 test "a child pays a share for the whole journey, by their age when it starts" {
   fee = Charge { ..fee_of(100), child_share: half_under_12 }
