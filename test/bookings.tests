@@ -1,9 +1,11 @@
 // Which bookings are accepted, and what's said of the others.
 import json
-import ticket_tax { Booking }
+import ticket_tax { Booking, Passenger, Tables }
 import server/scenarios
-import /src/helpers { example_booking_json, example_tables }
-import /src/main { json_of, refusal_of }
+import /src/helpers {
+  airports, ann, day, example_booking, example_booking_json, example_tables, flight, kit, local,
+}
+import /src/main { json_of, receipt_of, refusal_of }
 
 // The refusal of the example's booking, once `from` in its text has been changed to `to`.
 fn refusal_after(from: Str, to: Str) -> Text {
@@ -38,9 +40,43 @@ test "a misspelled field in a booking is refused, and doesn't cost an exemption"
     == `booking: "passengers[0]": line 9: catagories isn't allowed here. Did you mean categories?`
 }
 
+test "a flight of over 48 hours gets a message and no price" with scenarios {
+  tables = json.encode(Tables { ..example_tables(), airports })
+  var a_week_late = example_booking()
+  a_week_late.flights[1].arrives = local("03-09T07:00:00Z")
+  a_week_late.flights[2] = flight("LHR", "03-09T11:30:00Z", "CDG", "03-09T13:45:00+01:00")
+  expect refusal_of(tables, json.encode(a_week_late))
+    == "booking: flight 2 takes more than 48 hours"
+
+  // The clocks show only 43 hours.
+  flights = [flight("LHR", "03-01T11:00:00Z", "JFK", "03-03T06:00:01-05:00")]
+  a_second_over = Booking { currency: "GBP", flights, passengers: [ann([41_000])] }
+  expect refusal_of(tables, json.encode(a_second_over))
+    == "booking: flight 1 takes more than 48 hours"
+}
+
 test "a passenger of 150 or older gets a message and no price" with scenarios {
   expect refusal_after("2018-09-30", "0018-09-30")
     == "booking: passenger 2 is 150 years or older when the journey starts"
   expect refusal_after("1990-05-17", "1877-03-01")
     == "booking: passenger 1 is 150 years or older when the journey starts"
+}
+
+test "a flight of just 48 hours gets a price, for someone who turns 150 on it" with scenarios {
+  flights = [flight("JFK", "03-01T19:00:00-05:00", "LHR", "03-04T00:00:00Z")]
+  passengers = [Passenger { ..ann([41_000]), born: day("1877-03-02") }, kit([41_000])]
+  booking = Booking { currency: "USD", flights, passengers }
+  expect receipt_of(example_tables(), booking) == """
+    Ann
+      JFK to LHR, base fare  410.00
+        XF Facility charge     4.50
+      Ticket total           414.50
+
+    Kit
+      JFK to LHR, base fare  410.00
+        XF Facility charge     4.50
+      Ticket total           414.50
+
+    Total in USD             829.00
+    """
 }
