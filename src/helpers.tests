@@ -36,9 +36,9 @@ pub fn day(text: Str) -> time.Date {
   time.Date.parse(text) else panic("the test's date is malformed")
 }
 
-// Reads a time in 2027, such as "03-01T09:30:00Z".
-pub fn local(text: Str) -> LocalTime {
-  LocalTime.read("2027-{text}") else panic("the test's time is malformed")
+// Reads a time without its year, such as "03-01T09:30:00Z".
+pub fn local(text: Str, year: Int = 2027) -> LocalTime {
+  LocalTime.read("{year}-{text}") else panic("the test's time is malformed")
 }
 
 pub fn flight(from: AirportCode, departs: Str, to: AirportCode, arrives: Str) -> Flight {

@@ -109,6 +109,11 @@ test "a name can't add lines or escapes to a receipt" with scenarios {
 test "a missing file or operand exits with 2" with scenarios {
   expect run_on("x booking")
     == CommandResult { exit_code: 2, stderr: "ticket-tax: \"x\": no such file or folder\n" }
+  expect run_on("tables missing.json") == CommandResult {
+    exit_code: 2,
+    stderr: "ticket-tax: \"missing.json\": no such file or folder\n",
+  }
+
   expect run_on("tables").exit_code == 2
   expect run_on("--help").stdout.contains("usage")
 }

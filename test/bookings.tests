@@ -1,9 +1,10 @@
 // Which bookings are accepted, and what's said of the others.
 import json
-import ticket_tax { Booking, Passenger, Tables }
+import ticket_tax { Booking, Charge, Passenger, Rate, Tables }
 import server/scenarios
 import /src/helpers {
-  airports, ann, day, example_booking, example_booking_json, example_tables, flight, kit, local,
+  airports, ann, day, example_booking, example_booking_json, example_tables, fixed, flight, kit,
+  local, tables_with,
 }
 import /src/main { json_of, receipt_of, refusal_of }
 
@@ -79,4 +80,13 @@ test "a flight of just 48 hours gets a price, for someone who turns 150 on it" w
 
     Total in USD             829.00
     """
+}
+
+test "a charge that takes the total one unit past 2^63 - 1 gets a message and no price"
+    with scenarios {
+  customs = Charge { name: "Customs fee", on: :arrival, rates: [Rate { price: fixed(720, "USD") }] }
+  flights = [flight("LHR", "03-01T11:00:00Z", "JFK", "03-01T14:00:00-05:00")]
+  booking = Booking { currency: "USD", flights, passengers: [ann([Int.max_value() - 719])] }
+  expect refusal_of(json.encode(tables_with([("YC", customs)])), json.encode(booking))
+    == "booking: an amount is too large to count in 64 bits"
 }

@@ -37,6 +37,40 @@ fn transfer_tables() -> Tables {
   tables_with([("GB", duty), ("TF", transfer), ("EN", entry)])
 }
 
+test "a stop goes by the real wait when the clocks go forward or back" with scenarios {
+  security = Charge {
+    name: "Security fee",
+    on: :departure,
+    connections: :exempt,
+    rates: [Rate { price: fixed(560, "USD") }],
+  }
+
+  // Chicago's clocks show a wait of four and a half hours in March, and three in November.
+  flights = [
+    flight("JFK", "03-13T23:30:00-05:00", "ORD", "03-14T01:00:00-06:00"),
+    flight("ORD", "03-14T05:30:00-05:00", "LAX", "03-14T08:00:00-07:00"),
+    flight("LAX", "11-06T19:00:00-07:00", "ORD", "11-07T01:00:00-05:00"),
+    flight("ORD", "11-07T04:00:01-06:00", "JFK", "11-07T07:10:00-05:00"),
+  ]
+  booking = Booking { currency: "USD", flights, passengers: [ann([10_000; 4])] }
+  expect receipt_of(tables_with([("AY", security)]), booking) == """
+    Ann
+      JFK to ORD, base fare    100.00
+        AY Security fee          5.60
+      (connection of 3h 30m)
+      ORD to LAX, base fare    100.00
+      (stopover of 5699h 00m)
+      LAX to ORD, base fare    100.00
+        AY Security fee          5.60
+      (stopover of 4h 01m)
+      ORD to JFK, base fare    100.00
+        AY Security fee          5.60
+      Ticket total             416.80
+
+    Total in USD               416.80
+    """
+}
+
 test "a day trip pays duty both ways, and is still one journey" with scenarios {
   flights = [
     flight("LHR", "03-01T08:00:00Z", "EDI", "03-01T09:20:00Z"),

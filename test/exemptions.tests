@@ -1,9 +1,9 @@
 // Exemptions by category and by age, and the tables' list of categories.
 import json
-import ticket_tax { Booking, Charge, Passenger, Rate, Tables }
+import ticket_tax { Booking, Charge, Flight, Passenger, Rate, Tables }
 import server/scenarios
-import /src/helpers { ann, fixed, flight, tables_with }
-import /src/main { receipt_of, refusal_of }
+import /src/helpers { ann, day, fixed, flight, local, tables_with }
+import /src/main { json_of, receipt_of, refusal_of }
 
 // Tables with this list of categories, and a duty that exempts crew.
 fn duty_tables(categories: List<Text>?) -> Tables {
@@ -69,4 +69,30 @@ test "tables with no list of categories ignore one that no charge names" with sc
 
     Total in GBP               510.00
     """
+}
+
+test "a child born on February 29 is still exempt late on the local February 28" with scenarios {
+  facility = Charge {
+    name: "Facility charge",
+    on: :departure,
+    exempt_under_age: 2,
+    rates: [Rate { price: fixed(450, "USD") }],
+  }
+
+  departs = local("02-28T22:00:00-08:00", year: 2030)
+  arrives = local("03-01T06:20:00-05:00", year: 2030)
+  flights = [Flight { from: "LAX", to: "JFK", departs, arrives }]
+  passengers = [
+    Passenger { name: "Kit", born: day("2028-02-29"), fares: [5000] },
+    Passenger { name: "Bo", born: day("2028-02-28"), fares: [5000] },
+  ]
+  booking = Booking { currency: "USD", flights, passengers }
+  expect json_of(tables_with([("XF", facility)]), booking)
+    == [
+      `{"currency":"USD","decimals":2,"stops":[],"tickets":[{"passenger":"Kit","flights":[`,
+      `{"from":"LAX","to":"JFK","fare":5000,"charges":{},"total":5000}],`,
+      `"total":5000},{"passenger":"Bo","flights":[`,
+      `{"from":"LAX","to":"JFK","fare":5000,"charges":{"XF":450},"total":5450}],`,
+      `"total":5450}],"total":10450}`,
+    ].join("")
 }

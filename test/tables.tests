@@ -163,3 +163,12 @@ test "an exchange rate with an exponent and too many places is refused for that"
     "must be a number with at most 12 places, above 0 and up to 9223372.036854775807",
   )
 }
+
+test "a percentage with an exponent and too many places is refused for that" with scenarios {
+  expect_wrong_value(
+    "7.5",
+    "7.5e-5",
+    "charges.US.rates[0].price.percent",
+    "must be a number with at most 4 places, from 0 to 922337203685477.5807",
+  )
+}
