@@ -1,5 +1,5 @@
 import ./charges { Charge, ChildShare, Rate }
-import ./helpers { day, fixed, flight, half_under_12, tables_with }
+import ./helpers { ann, day, fixed, flight, half_under_12, tables_with }
 import ./itinerary { ConnectionLimits }
 
 // A connection in London, a stopover in New York, and a flight home.
@@ -11,9 +11,9 @@ fn journey() -> List<Flight> {
   ]
 }
 
-fn adult() -> Passenger {
-  Passenger { name: "Ann", born: day("1990-05-17"), fares: [5000, 30_000, 25_010] }
-}
+fn adult() -> Passenger { ann([5000, 30_000, 25_010]) }
+
+fn born_on(date: Str) -> Passenger { Passenger { ..adult(), born: day(date) } }
 
 fn priced(charges: [(Text, Charge)], passengers: [Passenger]) -> Breakdown {
   price(Tariff(tables_with(charges)), Booking { currency: "USD", flights: journey(), passengers })
@@ -27,6 +27,8 @@ fn fee_of(cents: Amount) -> Charge {
 fn paid(charge: Charge, passenger: Passenger) -> List<Amount?> {
   priced([("XX", charge)], [passenger]).tickets[0].flights.map(leg => leg.charges.get("XX"))
 }
+
+// The breakdown and its totals.
 
 test "a breakdown has departure, arrival and percentage charges for each flight" {
   duty = Charge {
@@ -70,12 +72,27 @@ test "a charge that comes to nothing isn't listed" {
   expect paid(fee_of(0), adult()) == [none, none, none]
 }
 
+// Bookings that get no price.
+
 test "a booking needs passengers, and a fare for each flight" {
   expect priced([], []) fails BookingError.no_passengers
   expect priced(
     [],
     [adult(), Passenger { ..adult(), fares: [1, 2] }],
   ) fails BookingError.wrong_fare_count(2)
+}
+
+test "a passenger has to be born by the first flight" {
+  expect priced([], [born_on("2027-03-02")]) fails BookingError.not_born_yet(1)
+}
+
+test "an empty list of categories allows only passengers who have none" {
+  tariff = Tariff(Tables { ..tables_with([]), categories: [] })
+  booking = Booking { currency: "USD", flights: journey(), passengers: [adult()] }
+  crew = Passenger { ..adult(), categories: ["crew"] }
+  expect price(tariff, booking).total == 60_010
+  with_crew = Booking { ..booking, passengers: [adult(), crew] }
+  expect price(tariff, with_crew) fails BookingError.unknown_category(2, "crew")
 }
 
 test "a total that's too large is refused, for a flight, a ticket or the booking" {
@@ -89,7 +106,26 @@ test "a total that's too large is refused, for a flight, a ticket or the booking
   expect priced([], [richest, adult()]) fails tariff.CostError.too_large
 }
 
-fn born_on(date: Str) -> Passenger { Passenger { ..adult(), born: day(date) } }
+// Exchange rates.
+
+test "a missing exchange rate stops a price only if the charge is due" {
+  tariff = Tariff(tables_with([("XX", Charge { ..fee_of(100), exempt_under_age: 16 })]))
+  in_pounds = Booking { currency: "GBP", flights: journey(), passengers: [born_on("2020-01-01")] }
+  expect price(tariff, in_pounds).total == 60_010
+  expect price(tariff, Booking { ..in_pounds, passengers: [adult()] }) fails :no_exchange_rate(
+    "USD",
+    "GBP",
+  )
+}
+
+test "a flight that a trip's limit spares needs no exchange rate" {
+  rates = [Rate { from: ["LHR"], price: fixed(500, "JPY") }, Rate { price: fixed(100, "USD") }]
+  charge = Charge { ..fee_of(0), rates }
+  expect paid(charge, adult()) fails :no_exchange_rate("JPY", "USD")
+  expect paid(Charge { ..charge, max_per_trip: 1 }, adult()) == [100, none, 100]
+}
+
+// Exemptions.
 
 test "a child is exempt for the whole journey, by their age when it starts" {
   duty = Charge { ..fee_of(100), exempt_under_age: 16 }
@@ -114,18 +150,7 @@ test "a category exempts only the passengers who are in it" {
   expect paid(duty, Passenger { ..adult(), categories: ["student"] }) == [100, 100, 100]
 }
 
-test "an empty list of categories allows only passengers who have none" {
-  tariff = Tariff(Tables { ..tables_with([]), categories: [] })
-  booking = Booking { currency: "USD", flights: journey(), passengers: [adult()] }
-  crew = Passenger { ..adult(), categories: ["crew"] }
-  expect price(tariff, booking).total == 60_010
-  with_crew = Booking { ..booking, passengers: [adult(), crew] }
-  expect price(tariff, with_crew) fails BookingError.unknown_category(2, "crew")
-}
-
-test "a passenger has to be born by the first flight" {
-  expect priced([], [born_on("2027-03-02")]) fails BookingError.not_born_yet(1)
-}
+// Limits for a journey.
 
 test "a limited charge falls on the earliest flights, and a stopover doesn't renew it" {
   expect paid(Charge { ..fee_of(100), max_per_journey: 0 }, adult()) == [none, none, none]
@@ -150,15 +175,7 @@ test "each passenger and each charge has a limit of its own" {
   expect priced(charges, [adult(), adult()]).tickets.map(ticket => ticket.total) == [60_124, 60_124]
 }
 
-test "a missing exchange rate stops a price only if the charge is due" {
-  tariff = Tariff(tables_with([("XX", Charge { ..fee_of(100), exempt_under_age: 16 })]))
-  in_pounds = Booking { currency: "GBP", flights: journey(), passengers: [born_on("2020-01-01")] }
-  expect price(tariff, in_pounds).total == 60_010
-  expect price(tariff, Booking { ..in_pounds, passengers: [adult()] }) fails :no_exchange_rate(
-    "USD",
-    "GBP",
-  )
-}
+// Trips, and a charge's own connection limits.
 
 test "a charge's own connection limits change neither another charge nor the stops" {
   duty = Charge { ..fee_of(100), connections: :exempt }
@@ -194,12 +211,7 @@ test "a trip's limit goes by the charge's own connection limits" {
   expect paid(Charge { ..once, connection_limits: longer }, adult()) == [100, none, 100]
 }
 
-test "a flight that a trip's limit spares needs no exchange rate" {
-  rates = [Rate { from: ["LHR"], price: fixed(500, "JPY") }, Rate { price: fixed(100, "USD") }]
-  charge = Charge { ..fee_of(0), rates }
-  expect paid(charge, adult()) fails :no_exchange_rate("JPY", "USD")
-  expect paid(Charge { ..charge, max_per_trip: 1 }, adult()) == [100, none, 100]
-}
+// Children's shares.
 
 test "a child pays a share for the whole journey, by their age when it starts" {
   fee = Charge { ..fee_of(100), child_share: half_under_12 }
