@@ -8,7 +8,7 @@ fn legs() -> List<Leg> {
     flight("LHR", "03-01T11:00:00Z", "JFK", "03-01T14:00:00-05:00"),
     flight("JFK", "03-05T09:00:00-05:00", "ORD", "03-05T10:45:00-06:00"),
   ]
-  itinerary.legs_of(flights, airports, limits)
+  itinerary.legs_of(flights, airports)
 }
 
 // The charge's price on each flight.
@@ -41,7 +41,7 @@ test "a broken connection counts as a stopover does, on departure and on arrival
   out = flight("JFK", "03-01T19:00:00-05:00", "LHR", "03-02T07:00:00Z")
   turning_back = flight("LHR", "03-02T11:00:00Z", "JFK", "03-02T19:00:00Z")
   changing_country = Flight { ..turning_back, from: "NRT", to: "EDI" }
-  journey = itinerary.legs_of([out, each(turning_back, changing_country)], airports, limits)
+  journey = itinerary.legs_of([out, each(turning_back, changing_country)], airports)
   charge = Charge { ..fee, on: each(Event.all) }
   expect not prices(charge, journey).has(none)
   expect not prices(Charge { ..charge, connections: :exempt }, journey).has(none)

@@ -30,17 +30,16 @@ pub data Stop {
 
 Stop is Json { wait as "wait_seconds" }
 
-// A stop at which the passenger neither changes country nor turns back, however long they wait.
-pub data Transfer { wait: Duration, is_domestic: Bool }
-
-// A flight, and what comes before it. The journey's first leg has no stop before it.
-pub data Leg {
-  from: Place,
-  to: Place,
-  is_domestic: Bool,
-  stop_before: Stop?,          // What the breakdown shows, by the tables' limits.
-  transfer_before: Transfer?,  // What the charges go by, each with its own limits.
+// What happens between two flights, whatever the limits are. `to_stop` classifies it, by the
+// tables' limits for the breakdown, and by a charge's limits for its trips.
+pub data Layover {
+  wait: Duration,
+  is_domestic: Bool,           // Whether both flights stay within one country.
+  break_reason: BreakReason?,  // What would break a connection here, however long the wait is.
 }
+
+// A flight, and the layover before it. The journey's first leg has none.
+pub data Leg { from: Place, to: Place, is_domestic: Bool, layover_before: Layover? }
 
 // Flights are numbered from 1.
 pub type ItineraryError =
@@ -106,14 +105,8 @@ pub spec fn is_unbroken_connection(
     and not turns_back(inbound, outbound, airports)
 }
 
-// The first reason that breaks the connection between two flights. A stopover has none.
-pub spec fn expected_break(
-  inbound: Flight,
-  outbound: Flight,
-  airports: Airports,
-  limits: ConnectionLimits,
-) -> BreakReason? {
-  if not is_connection(inbound, outbound, airports, limits) { return none }
+// The first reason that would break a connection between two flights.
+pub spec fn expected_break(inbound: Flight, outbound: Flight, airports: Airports) -> BreakReason? {
   if changes_country(inbound, outbound, airports) { return :changing_country }
   if turns_back(inbound, outbound, airports) { return :turning_back }
   none
@@ -127,9 +120,10 @@ pub spec fn is_stop_between(
   airports: Airports,
   limits: ConnectionLimits,
 ) -> Bool {
+  connects = is_connection(inbound, outbound, airports, limits)
   stop.wait.micros() == elapsed_between(inbound, outbound)
-    and (stop.kind is :connection) == is_connection(inbound, outbound, airports, limits)
-    and stop.broken_by == expected_break(inbound, outbound, airports, limits)
+    and (stop.kind is :connection) == connects
+    and stop.broken_by == if connects { expected_break(inbound, outbound, airports) } else { none }
 }
 
 // Whether there are flights, and their times are in order. Their airports needn't join up.
@@ -150,47 +144,25 @@ pub spec fn has_known_airports(flights: [Flight], airports: Airports) -> Bool {
   every flight in flights { airports.has(flight.from) and airports.has(flight.to) }
 }
 
-// The stop before the flight `at`. There's none at either end of the journey.
-pub spec fn expected_stop(
-  flights: [Flight],
-  at: Int,
-  airports: Airports,
-  limits: ConnectionLimits,
-) -> Stop? {
+// The layover before the flight `at`. There's none at either end of the journey.
+pub spec fn expected_layover(flights: [Flight], at: Int, airports: Airports) -> Layover? {
   if at <= 0 or at >= flights.size { return none }
-  connects = is_connection(flights[at - 1], flights[at], airports, limits)
-  Stop {
-    kind: if connects { :connection } else { :stopover },
-    wait: flights[at].departs.instant - flights[at - 1].arrives.instant,
-    broken_by: expected_break(flights[at - 1], flights[at], airports, limits),
-  }
-}
-
-// The transfer before the flight `at`, if there is one.
-pub spec fn expected_transfer(flights: [Flight], at: Int, airports: Airports) -> Transfer? {
-  if at <= 0 or at >= flights.size { return none }
-  if changes_country(flights[at - 1], flights[at], airports) { return none }
-  if turns_back(flights[at - 1], flights[at], airports) { return none }
-  Transfer {
+  Layover {
     wait: flights[at].departs.instant - flights[at - 1].arrives.instant,
     is_domestic: is_domestic_stop(flights[at - 1], flights[at], airports),
+    break_reason: expected_break(flights[at - 1], flights[at], airports),
   }
 }
 
-// Each flight's own airports, the countries that the tables give them, and the stop before it.
-pub spec fn expected_legs(
-  flights: [Flight],
-  airports: Airports,
-  limits: ConnectionLimits,
-) -> [Leg] {
+// Each flight's own airports, the countries that the tables give them, and the layover before it.
+pub spec fn expected_legs(flights: [Flight], airports: Airports) -> [Leg] {
   require has_known_airports(flights, airports)
 
   range_list(0, flights.size).map(at => Leg {
     from: Place { airport: flights[at].from, country: airports[flights[at].from] },
     to: Place { airport: flights[at].to, country: airports[flights[at].to] },
     is_domestic: airports[flights[at].from] == airports[flights[at].to],
-    stop_before: expected_stop(flights, at, airports, limits),
-    transfer_before: expected_transfer(flights, at, airports),
+    layover_before: expected_layover(flights, at, airports),
   })
 }
 
@@ -209,35 +181,24 @@ fn stays_in_one_country(inbound: Flight, outbound: Flight, airports: Airports) -
   others.all(airport => airports.get(airport) == home)
 }
 
-internal fn ConnectionLimits.longest_wait(self, is_domestic: Bool) -> Duration {
-  1m * if is_domestic { @domestic_minutes } else { @international_minutes }
-}
-
-fn stop_between(
-  inbound: Flight,
-  outbound: Flight,
-  airports: Airports,
-  limits: ConnectionLimits,
-) -> Stop {
-  claim is_stop_between(result, inbound, outbound, airports, limits)
-
-  is_domestic = stays_in_one_country(inbound, outbound, airports)
-  wait = outbound.departs.instant - inbound.arrives.instant
-  if wait > limits.longest_wait(is_domestic) { return Stop { kind: :stopover, wait } }
-  Stop { kind: :connection, wait, broken_by: break_reason(inbound, outbound, airports) }
-}
-
-fn transfer_before(flights: [Flight], at: Size, airports: Airports) -> Transfer? {
+fn layover_before(flights: [Flight], at: Size, airports: Airports) -> Layover? {
   require at < flights.size
-  claim result == expected_transfer(flights, at, airports)
+  claim result == expected_layover(flights, at, airports)
 
   inbound = try flights.get(at - 1)
   outbound = flights[at]
-  if break_reason(inbound, outbound, airports) is not none { return none }
-  Transfer {
+  Layover {
     wait: outbound.departs.instant - inbound.arrives.instant,
     is_domestic: stays_in_one_country(inbound, outbound, airports),
+    break_reason: break_reason(inbound, outbound, airports),
   }
+}
+
+// This is the one place where a wait is compared with its limit.
+internal fn Layover.to_stop(self, limits: ConnectionLimits) -> Stop {
+  minutes = if @is_domestic { limits.domestic_minutes } else { limits.international_minutes }
+  if @wait > 1m * minutes { return Stop { kind: :stopover, wait: @wait } }
+  Stop { kind: :connection, wait: @wait, broken_by: @break_reason }
 }
 
 fn locate(airport: AirportCode, airports: Airports) -> Place {
@@ -265,40 +226,38 @@ fn check_times(flights: [Flight]) {
 }
 
 // Returns a leg for each flight. The flights have to be in the order in which they're flown.
-pub fn legs_of(flights: [Flight], airports: Airports, limits: ConnectionLimits) -> List<Leg> {
+pub fn legs_of(flights: [Flight], airports: Airports) -> List<Leg> {
   claim succeeds
     == (is_in_order(flights)
       and has_plausible_durations(flights)
       and has_known_airports(flights, airports))
-  claim if succeeds { result == expected_legs(flights, airports, limits) }
+  claim if succeeds { result == expected_legs(flights, airports) }
   claim if succeeds { result.size == flights.size and flights.size > 0 }
-  claim if succeeds { result[0].stop_before is none }
+  claim if succeeds { result[0].layover_before is none }
   claim if succeeds {
     every at in 1..flights.size {
-      result[at].stop_before is some(stop)
-        and is_stop_between(stop, flights[at - 1], flights[at], airports, limits)
+      result[at].layover_before is some(layover) and every limits: ConnectionLimits {
+        is_stop_between(layover.to_stop(limits), flights[at - 1], flights[at], airports, limits)
+      }
     }
   }
 
   check_times(flights)
-  stops = List.filled_by(
-    flights.size - 1,
-    at => stop_between(flights[at], flights[at + 1], airports, limits),
-  )
-
   var legs = List<Leg>()
   for at, flight in flights {
     from = locate(flight.from, airports)
     to = locate(flight.to, airports)
     is_domestic = from.country == to.country
-    legs.push(Leg {
-      from,
-      to,
-      is_domestic,
-      stop_before: stops.get(at - 1),
-      transfer_before: transfer_before(flights, at, airports),
-    })
+    legs.push(Leg { from, to, is_domestic, layover_before: layover_before(flights, at, airports) })
   }
 
   legs
+}
+
+// Returns the stop after each leg but the last.
+pub fn stops_of(legs: [Leg], limits: ConnectionLimits) -> List<Stop> {
+  legs[1..].map(leg => {
+    layover = leg.layover_before else panic("a layover comes before each later leg")
+    layover.to_stop(limits)
+  })
 }

@@ -1,23 +1,25 @@
 import ./helpers { airports, flight, limits, local }
 
+fn first_stop(flights: [Flight]) -> Stop { stops_of(legs_of(flights, airports), limits)[0] }
+
 fn shifted(text: Str, by_time: Duration) -> LocalTime {
   LocalTime { instant: local(text).instant + by_time, offset: 0 }
 }
 
 // The stop between a flight from `origin` to Chicago and one from there to Los Angeles.
-fn chicago_stop(origin: AirportCode, arrives: Str, departs: Str) -> Stop? {
+fn chicago_stop(origin: AirportCode, arrives: Str, departs: Str) -> Stop {
   flights = [
     Flight { from: origin, to: "ORD", departs: shifted(arrives, -2h), arrives: local(arrives) },
     Flight { from: "ORD", to: "LAX", departs: local(departs), arrives: shifted(departs, 2h) },
   ]
-  legs_of(flights, airports, limits)[1].stop_before
+  first_stop(flights)
 }
 
 test "a wait of exactly the limit is a connection, and a second more is a stopover" {
-  expect chicago_stop("JFK", "03-01T10:00:00Z", "03-01T14:00:00Z")?.kind == :connection
-  expect chicago_stop("JFK", "03-01T10:00:00Z", "03-01T14:00:01Z")?.kind == :stopover
-  expect chicago_stop("LHR", "03-01T10:00:00Z", "03-02T10:00:00Z")?.kind == :connection
-  expect chicago_stop("LHR", "03-01T10:00:00Z", "03-02T10:00:01Z")?.kind == :stopover
+  expect chicago_stop("JFK", "03-01T10:00:00Z", "03-01T14:00:00Z").kind == :connection
+  expect chicago_stop("JFK", "03-01T10:00:00Z", "03-01T14:00:01Z").kind == :stopover
+  expect chicago_stop("LHR", "03-01T10:00:00Z", "03-02T10:00:00Z").kind == :connection
+  expect chicago_stop("LHR", "03-01T10:00:00Z", "03-02T10:00:01Z").kind == :stopover
 }
 
 test "a clock change doesn't lengthen or shorten a stop" {
@@ -36,13 +38,12 @@ test "a clock change doesn't lengthen or shorten a stop" {
 
 test "a flight over the date line may land before it leaves, by the clocks" {
   tokyo_to_la = flight("NRT", "03-02T00:30:00+09:00", "LAX", "03-01T17:30:00-08:00")
-  expect legs_of([tokyo_to_la], airports, limits) == [
+  expect legs_of([tokyo_to_la], airports) == [
     Leg {
       from: Place { airport: "NRT", country: "JP" },
       to: Place { airport: "LAX", country: "US" },
       is_domestic: false,
-      stop_before: none,
-      transfer_before: none,
+      layover_before: none,
     },
   ]
 }
@@ -52,7 +53,7 @@ test "a change of airports is classified by its time too" {
     flight("EDI", "03-01T07:00:00Z", "LGW", "03-01T08:30:00Z"),
     flight("LHR", "03-01T14:30:00Z", "JFK", "03-01T17:30:00-05:00"),
   ]
-  expect legs_of(flights, airports, limits)[1].stop_before == Stop { kind: :connection, wait: 6h }
+  expect first_stop(flights) == Stop { kind: :connection, wait: 6h }
 }
 
 type AirportPair = (AirportCode, AirportCode)
@@ -68,7 +69,7 @@ fn stop_of(inbound: AirportPair, outbound: AirportPair, departs: Str = "03-01T12
       arrives: shifted(departs, 2h),
     },
   ]
-  legs_of(flights, airports, limits)[1].stop_before else panic("two flights have a stop")
+  first_stop(flights)
 }
 
 test "flying back to the same airport is turning back" {
@@ -116,17 +117,17 @@ test "an itinerary that can't be flown is refused" {
   out = flight("LHR", "03-01T09:00:00Z", "JFK", "03-01T12:00:00-05:00")
   overlapping = flight("JFK", "03-01T16:59:00Z", "ORD", "03-01T19:00:00Z")
   instant = flight("JFK", "03-01T13:00:00-05:00", "ORD", "03-01T12:00:00-06:00")
-  expect legs_of([], airports, limits) fails :no_flights
-  expect legs_of([out, overlapping], airports, limits) fails :departs_too_early(2)
-  expect legs_of([out, instant], airports, limits) fails :arrives_too_early(2)
-  expect legs_of([Flight { ..out, to: "SFO" }], airports, limits) fails :unknown_airport("SFO")
+  expect legs_of([], airports) fails :no_flights
+  expect legs_of([out, overlapping], airports) fails :departs_too_early(2)
+  expect legs_of([out, instant], airports) fails :arrives_too_early(2)
+  expect legs_of([Flight { ..out, to: "SFO" }], airports) fails :unknown_airport("SFO")
 }
 
 test "a flight may take 48 hours and not a microsecond more, whatever the clocks show" {
   eastward = flight("JFK", "03-01T19:00:00-05:00", "LHR", "03-04T00:00:00Z")
   westward = flight("LHR", "12-01T11:00:00Z", "JFK", "12-03T06:00:00.000001-05:00")
-  expect legs_of([eastward], airports, limits).size == 1
-  expect legs_of([eastward, westward], airports, limits) fails :takes_too_long(2)
+  expect legs_of([eastward], airports).size == 1
+  expect legs_of([eastward, westward], airports) fails :takes_too_long(2)
 }
 
 test "a wait between flights has no limit" {

@@ -57,9 +57,7 @@ pub spec fn expected_journey(tariff: Tariff, booking: Booking) -> Journey {
   Journey {
     currency: booking.currency,
     start: booking.flights[0].departs.calendar_day(),
-    legs: itinerary.expected_legs(
-      booking.flights, tariff.tables.airports, tariff.tables.connection_limits,
-    ),
+    legs: itinerary.expected_legs(booking.flights, tariff.tables.airports),
   }
 }
 
@@ -207,7 +205,7 @@ pub fn price(tariff: Tariff, booking: Booking) -> Breakdown {
   }
 
   decimals = tariff.currency(booking.currency).decimals
-  legs = itinerary.legs_of(booking.flights, tariff.tables.airports, tariff.tables.connection_limits)
+  legs = itinerary.legs_of(booking.flights, tariff.tables.airports)
   journey = Journey { currency: booking.currency, start: booking.flights[0].departs.date(), legs }
 
   // This carries what's proved of each ticket over to the journey that the claims speak of.
@@ -224,8 +222,7 @@ pub fn price(tariff: Tariff, booking: Booking) -> Breakdown {
     priced.push(tickets.price_ticket(tariff, journey, passenger))
   }
 
-  stops =
-    journey.legs[1..].map(leg => leg.stop_before else panic("a stop comes before each later leg"))
+  stops = itinerary.stops_of(journey.legs, tariff.tables.connection_limits)
   total = tickets.total_of(priced.map(ticket => ticket.total))
   Breakdown { currency: booking.currency, decimals, stops, tickets: priced, total }
 }
@@ -313,7 +310,7 @@ pub proof fn is_not_charged_as_a_transfer(
 
   tickets.listed_charges_apply(flights[at], due, at)
   tickets.listed_charges_apply(flights[at + 1], due, at + 1)
-  prove due.journey.legs[at + 1].transfer_before is none
+  prove due.journey.legs[at + 1].layover_before?.break_reason is not none
   prove every _, charge in tariff.tables.charges {
     if charge.connections is :exempt and charge.on is :arrival {
       due.times_paid_before(charge, at)

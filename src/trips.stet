@@ -7,14 +7,9 @@ pub data Trip { first: Size, last: Size, is_domestic: Bool }
 // Whether an unbroken connection comes before the flight `at`, by these limits.
 pub spec fn connects_before(legs: [Leg], at: Int, limits: ConnectionLimits) -> Bool {
   if at <= 0 or at >= legs.size { return false }
-  transfer = legs[at].transfer_before else return false
-  minutes = if transfer.is_domestic {
-    limits.domestic_minutes
-  } else {
-    limits.international_minutes
-  }
-
-  transfer.wait.micros() <= minutes * 60_000_000
+  layover = legs[at].layover_before else return false
+  minutes = if layover.is_domestic { limits.domestic_minutes } else { limits.international_minutes }
+  layover.break_reason is none and layover.wait.micros() <= minutes * 60_000_000
 }
 
 // The first flight of the trip that the flight `at` is in.
@@ -54,8 +49,9 @@ pub proof fn is_a_longest_run(legs: [Leg], at: Int, limits: ConnectionLimits) {
 }
 
 fn continues_trip(leg: Leg, limits: ConnectionLimits) -> Bool {
-  transfer = leg.transfer_before else return false
-  transfer.wait <= limits.longest_wait(transfer.is_domestic)
+  layover = leg.layover_before else return false
+  stop = layover.to_stop(limits)
+  stop.kind is :connection and stop.broken_by is none
 }
 
 // Returns the trip that begins with the flight `first`. It's inline because a journey of stopovers

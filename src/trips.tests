@@ -1,13 +1,13 @@
 import ./helpers { airports, flights_through }
 import ./places { AirportCode }
 
-// The stops are always named by the tables' limits, which are 4 hours and 24.
+// The usual limits are 4 hours and 24.
 fn first_trip(
   route: [AirportCode],
   waits: [Duration],
   limits: ConnectionLimits = helpers.limits,
 ) -> Trip {
-  legs = itinerary.legs_of(flights_through(route, waits), airports, helpers.limits)
+  legs = itinerary.legs_of(flights_through(route, waits), airports)
   starting_at(legs, 0, limits)
 }
 
@@ -49,5 +49,5 @@ test "turning back or changing country ends a trip, however long the limits are"
 
   var flights = flights_through(["JFK", "LHR", "EDI"], [100h])
   flights[1].from = "NRT"
-  expect starting_at(itinerary.legs_of(flights, airports, helpers.limits), 0, endless).last == 0
+  expect starting_at(itinerary.legs_of(flights, airports), 0, endless).last == 0
 }
