@@ -1,9 +1,10 @@
-// Prices a whole booking.
-part share_claims, trip_claims
+// Prices a whole booking. Each part proves what follows from the claims on `price`, for one
+// subject.
+part edit_claims, exemption_claims, share_claims, trip_claims
 
 import json { Json }
 import ./charges { Charge }
-import ./due { Due, exempt_charge_is_first_on_trip }
+import ./due { Due }
 import ./itinerary { Flight, Stop }
 import ./money { Amount, CurrencyCode, Decimals }
 import ./passengers { Passenger }
@@ -81,6 +82,25 @@ pub spec fn is_valid(tariff: Tariff, booking: Booking) -> Bool {
     and itinerary.has_known_airports(booking.flights, tariff.tables.airports)
     and are_valid_passengers(booking.passengers, expected_journey(tariff, booking))
     and have_allowed_categories(booking.passengers, tariff)
+}
+
+// Whether an unbroken connection follows the flight `at`, by this charge's limits. This goes by the
+// booking's own flights, and not by its legs or its trips.
+pub spec fn is_connecting_after(tariff: Tariff, booking: Booking, charge: Charge, at: Int) -> Bool {
+  0 <= at < booking.flights.size - 1
+    and itinerary.is_unbroken_connection(
+      booking.flights[at],
+      booking.flights[at + 1],
+      tariff.tables.airports,
+      tariff.expected_limits(charge),
+    )
+}
+
+// What the passenger at the position `who` owes.
+pub spec fn due_of(tariff: Tariff, booking: Booking, who: Int) -> Due {
+  require is_valid(tariff, booking), 0 <= who < booking.passengers.size
+
+  Due { tariff, journey: expected_journey(tariff, booking), passenger: booking.passengers[who] }
 }
 
 pub spec fn total_due(tariff: Tariff, journey: Journey, passengers: [Passenger]) -> Int {
@@ -225,98 +245,4 @@ pub fn price(tariff: Tariff, booking: Booking) -> Breakdown {
   stops = itinerary.stops_of(journey.legs, tariff.tables.connection_limits)
   total = tickets.total_of(priced.map(ticket => ticket.total))
   Breakdown { currency: booking.currency, decimals, stops, tickets: priced, total }
-}
-
-// Whether an unbroken connection follows the flight `at`, by this charge's limits. This goes by the
-// booking's own flights, and not by its legs or its trips.
-pub spec fn is_connecting_after(tariff: Tariff, booking: Booking, charge: Charge, at: Int) -> Bool {
-  0 <= at < booking.flights.size - 1
-    and itinerary.is_unbroken_connection(
-      booking.flights[at],
-      booking.flights[at + 1],
-      tariff.tables.airports,
-      tariff.expected_limits(charge),
-    )
-}
-
-// Nobody pays a charge that exempts their category, or the unbroken connection that they're making.
-// These claims don't mention Due, so they'd catch a mistake that it shared with the code.
-pub proof fn exemptions_are_honored(
-  tariff: Tariff,
-  booking: Booking,
-  breakdown: Breakdown,
-  who: Size,
-  at: Size,
-) {
-  require price(tariff, booking) returns priced and identical(priced, breakdown)
-  require who < booking.passengers.size, at < booking.flights.size
-
-  spec flights = breakdown.tickets[who].flights
-
-  claim flights[at].spares_categories(tariff, booking.passengers[who])
-  claim every code, charge in tariff.tables.charges {
-    if charge.connections is :exempt and is_connecting_after(tariff, booking, charge, at) {
-      not flights[if charge.on is :arrival { at } else { at + 1 }].charges.has(code)
-    }
-  }
-
-  due = Due {
-    tariff,
-    journey: expected_journey(tariff, booking),
-    passenger: booking.passengers[who],
-  }
-
-  tickets.listed_charges_apply(flights[at], due, at)
-  if at + 1 < flights.size { tickets.listed_charges_apply(flights[at + 1], due, at + 1) }
-}
-
-// Someone who flies straight back, or on from another country, isn't changing planes. They never
-// pay a transfer fee for it, and they're let off no duty. The first claim doesn't mention Due, and
-// neither mentions the rule for broken connections.
-pub proof fn is_not_charged_as_a_transfer(
-  tariff: Tariff,
-  booking: Booking,
-  breakdown: Breakdown,
-  who: Size,
-  at: Size,
-) {
-  require price(tariff, booking) returns priced and identical(priced, breakdown)
-  require who < booking.passengers.size, at + 1 < booking.flights.size
-  require booking.flights[at + 1].to == booking.flights[at].from
-    or tariff.tables.airports.get(booking.flights[at + 1].from)
-      != tariff.tables.airports.get(booking.flights[at].to)
-
-  spec flights = breakdown.tickets[who].flights
-  spec due = Due {
-    tariff,
-    journey: expected_journey(tariff, booking),
-    passenger: booking.passengers[who],
-  }
-
-  claim every code, charge in tariff.tables.charges {
-    index = if charge.on is :arrival { at } else { at + 1 }
-    if charge.connections is :only { not flights[index].charges.has(code) }
-  }
-
-  claim every code, charge in tariff.tables.charges {
-    index = if charge.on is :arrival { at } else { at + 1 }
-    if charge.connections is :exempt
-        and charge.max_per_journey is none
-        and charge.max_per_trip != 0 {
-      due.without_limit(Charge { ..charge, connections: :charged }, index)
-        == some(flights[index].charges.get(code) else 0)
-    }
-  }
-
-  tickets.listed_charges_apply(flights[at], due, at)
-  tickets.listed_charges_apply(flights[at + 1], due, at + 1)
-  prove due.journey.legs[at + 1].layover_before?.break_reason is not none
-  prove every _, charge in tariff.tables.charges {
-    if charge.connections is :exempt and charge.on is :arrival {
-      due.times_paid_before(charge, at)
-        == due.times_paid_before(charge, due.first_of_trip(charge, at))
-    }
-  } by {
-    exempt_charge_is_first_on_trip(due, charge, at, at)
-  }
 }

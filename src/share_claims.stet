@@ -62,54 +62,3 @@ proof fn rates_ignore_shares(one: Charge, other: Charge, legs: [Leg], at: Int, t
   require differ_only_in_share(one, other), trip.first <= at <= trip.last < legs.size
   claim one.applicable_price(legs, at, trip) == other.applicable_price(legs, at, trip)
 }
-
-// Adding, changing or removing a charge's share changes nothing that's listed for a passenger who's
-// too old for it. `charges_are_independent` says the same of the stops and the other charges.
-pub proof fn share_changes_nothing_for_adults(
-  one: Tariff,
-  other: Tariff,
-  booking: Booking,
-  by_one: Breakdown,
-  by_other: Breakdown,
-  who: Size,
-  code: Text,
-  at: Size,
-) {
-  require differ_only_in_charges(one, other)
-  require price(one, booking) returns priced and identical(priced, by_one)
-  require price(other, booking) returns repriced and identical(repriced, by_other)
-  require who < booking.passengers.size, at < booking.flights.size
-  require one.tables.charges.has(code), other.tables.charges.has(code)
-
-  spec before = one.tables.charges[code]
-  spec after = other.tables.charges[code]
-  spec one_flight = by_one.tickets[who].flights[at]
-  spec other_flight = by_other.tickets[who].flights[at]
-
-  require differ_only_in_share(before, after)
-  require is_too_old_for_share(before, booking, who), is_too_old_for_share(after, booking, who)
-
-  claim one_flight.charges.get(code) == other_flight.charges.get(code)
-
-  one_due = due_of(one, booking, who)
-  other_due = due_of(other, booking, who)
-  prove one_flight.lists_what_is_due(one_due, at)
-  prove other_flight.lists_what_is_due(other_due, at)
-  is_due_alike_in_full(one_due, other_due, before, after, at)
-  is_due_alike_in_full(one_due, other_due, before, after, one_due.first_of_trip(before, at))
-}
-
-proof fn is_due_alike_in_full(one: Due, other: Due, before: Charge, after: Charge, at: Int) {
-  require differ_only_in_charges(one.tariff, other.tariff), differ_only_in_share(before, after)
-  require identical(one.journey, other.journey), identical(one.passenger, other.passenger)
-  require before.expected_share(one.passenger, one.journey.start) is none
-  require after.expected_share(one.passenger, one.journey.start) is none
-  decreases at
-  claim one.without_limit(before, at) == other.without_limit(after, at)
-  claim one.times_paid_before(before, at) == other.times_paid_before(after, at)
-
-  if at > 0 {
-    is_due_alike_in_full(one, other, before, after, at - 1)
-    is_due_alike_in_full(one, other, before, after, one.first_of_trip(before, at - 1))
-  }
-}

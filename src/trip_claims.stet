@@ -131,12 +131,6 @@ pub proof fn unreached_limits_spare_nothing(
   prove flights[at].lists_what_is_due(due, at)
 }
 
-pub spec fn due_of(tariff: Tariff, booking: Booking, who: Int) -> Due {
-  require is_valid(tariff, booking), 0 <= who < booking.passengers.size
-
-  Due { tariff, journey: expected_journey(tariff, booking), passenger: booking.passengers[who] }
-}
-
 proof fn is_listed_as_often_as_due(
   flights: [FlightPrice],
   due: Due,
@@ -170,57 +164,4 @@ proof fn is_due_within_trip_limit(due: Due, charge: Charge, at: Int) {
   }
 
   if at > 0 { is_due_within_trip_limit(due, charge, at - 1) }
-}
-
-// Whatever else differs among two tariffs' charges, such as one's connection limits, a charge that
-// they share costs the same on each flight, and the stops are the same.
-pub proof fn charges_are_independent(
-  one: Tariff,
-  other: Tariff,
-  booking: Booking,
-  by_one: Breakdown,
-  by_other: Breakdown,
-  who: Size,
-  code: Text,
-  at: Size,
-) {
-  require differ_only_in_charges(one, other)
-  require price(one, booking) returns priced and identical(priced, by_one)
-  require price(other, booking) returns repriced and identical(repriced, by_other)
-  require who < booking.passengers.size, at < booking.flights.size
-
-  spec is_shared = identical(one.tables.charges.get(code), other.tables.charges.get(code))
-  spec one_flight = by_one.tickets[who].flights[at]
-  spec other_flight = by_other.tickets[who].flights[at]
-
-  claim by_one.stops == by_other.stops
-  claim if is_shared {
-    one_flight.charges.get(code) == other_flight.charges.get(code)
-  }
-
-  one_due = due_of(one, booking, who)
-  other_due = due_of(other, booking, who)
-  prove one_flight.lists_what_is_due(one_due, at)
-  prove other_flight.lists_what_is_due(other_due, at)
-  if is_shared and one.tables.charges.get(code) is some(charge) {
-    is_due_alike(one_due, other_due, charge, at)
-    is_due_alike(one_due, other_due, charge, one_due.first_of_trip(charge, at))
-  }
-}
-
-pub spec fn differ_only_in_charges(one: Tariff, other: Tariff) -> Bool {
-  identical(other.tables, Tables { ..one.tables, charges: other.tables.charges })
-}
-
-proof fn is_due_alike(one: Due, other: Due, charge: Charge, at: Int) {
-  require differ_only_in_charges(one.tariff, other.tariff)
-  require identical(one.journey, other.journey), identical(one.passenger, other.passenger)
-  decreases at
-  claim one.without_limit(charge, at) == other.without_limit(charge, at)
-  claim one.times_paid_before(charge, at) == other.times_paid_before(charge, at)
-
-  if at > 0 {
-    is_due_alike(one, other, charge, at - 1)
-    is_due_alike(one, other, charge, one.first_of_trip(charge, at - 1))
-  }
 }
