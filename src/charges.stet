@@ -49,7 +49,7 @@ pub type Price = fixed(Money) | percent(Percent)
 // they judge, or one slip would change both.
 
 // Whether the charge's rule for connections lets it apply to the flight `at`, which is in `trip`.
-internal spec fn Charge.is_allowed_at_stop(self, at: Int, trip: Trip) -> Bool {
+internal spec fn Charge.spec_fits_stop(self, at: Int, trip: Trip) -> Bool {
   connects_before = at != trip.first
   connects_after = at != trip.last
   match (@connections, @on) {
@@ -75,7 +75,7 @@ pub spec fn is_route_allowed(is_domestic: Bool, condition: Route?) -> Bool {
 }
 
 // Whether the flight `at` and its trip meet all of the rate's conditions.
-internal spec fn Rate.is_met_by(self, legs: [Leg], at: Int, trip: Trip) -> Bool {
+internal spec fn Rate.spec_covers(self, legs: [Leg], at: Int, trip: Trip) -> Bool {
   require trip.first <= at <= trip.last < legs.size
 
   is_place_allowed(legs[at].from, @from)
@@ -87,38 +87,38 @@ internal spec fn Rate.is_met_by(self, legs: [Leg], at: Int, trip: Trip) -> Bool 
 }
 
 // The price of the first rate that the flight meets, or none if the charge doesn't apply to it.
-internal spec fn Charge.applicable_price(self, legs: [Leg], at: Int, trip: Trip) -> Price? {
+internal spec fn Charge.spec_price_on(self, legs: [Leg], at: Int, trip: Trip) -> Price? {
   opaque
 
   require trip.first <= at <= trip.last < legs.size
 
-  if not @is_allowed_at_stop(at, trip) { return none }
-  first = try @rates.find_where(rate => rate.is_met_by(legs, at, trip))
+  if not @spec_fits_stop(at, trip) { return none }
+  first = try @rates.find_where(rate => rate.spec_covers(legs, at, trip))
   @rates[first].price
 }
 
 // Whether the passenger is too young for the charge on `start`, or in a category that it exempts.
-internal spec fn Charge.is_waived_for(self, passenger: Passenger, start: time.Date) -> Bool {
-  (@exempt_under_age is some(age) and passenger.is_under(age, start))
+internal spec fn Charge.spec_exempts(self, passenger: Passenger, start: time.Date) -> Bool {
+  (@exempt_under_age is some(age) and passenger.spec_is_under(age, start))
     or any category in @exempt_categories { passenger.categories.has(category) }
 }
 
 // The share that the passenger pays by their age on `start`, or none if they pay in full.
-internal spec fn Charge.expected_share(self, passenger: Passenger, start: time.Date) -> Share? {
+internal spec fn Charge.spec_share_for(self, passenger: Passenger, start: time.Date) -> Share? {
   match @child_share {
-    some(child) if passenger.is_under(child.under_age, start) => child.percent
+    some(child) if passenger.spec_is_under(child.under_age, start) => child.percent
     _ => none
   }
 }
 
 // Whether both limits allow one more payment, after this many.
-internal spec fn Charge.has_room(self, on_trip: Int, on_journey: Int) -> Bool {
+internal spec fn Charge.spec_has_room(self, on_trip: Int, on_journey: Int) -> Bool {
   (if @max_per_trip is some(per_trip) { on_trip < per_trip })
     and if @max_per_journey is some(per_journey) { on_journey < per_journey }
 }
 
 internal fn Charge.fits_stop(self, at: Size, trip: Trip) -> Bool {
-  claim result == @is_allowed_at_stop(at, trip)
+  claim result == @spec_fits_stop(at, trip)
 
   is_connecting = match @on {
     :departure => at != trip.first
@@ -136,7 +136,7 @@ fn Route.matches(self, is_domestic: Bool) -> Bool { (self is :domestic) == is_do
 
 internal fn Rate.covers(self, legs: [Leg], at: Size, trip: Trip) -> Bool {
   require trip.first <= at <= trip.last < legs.size
-  claim result == @is_met_by(legs, at, trip)
+  claim result == @spec_covers(legs, at, trip)
 
   leg = legs[at]
   if @route is some(route) and not route.matches(leg.is_domestic) { return false }
@@ -151,7 +151,7 @@ internal fn Rate.covers(self, legs: [Leg], at: Size, trip: Trip) -> Bool {
 // Returns none if the charge doesn't apply to the flight `at`, which is in `trip`.
 internal fn Charge.price_on(self, legs: [Leg], at: Size, trip: Trip) -> Price? {
   require trip.first <= at <= trip.last < legs.size
-  claim result == @applicable_price(legs, at, trip)
+  claim result == @spec_price_on(legs, at, trip)
 
   // A passenger who's only changing planes doesn't pay a charge that exempts connections.
   claim if @connections is :exempt and result is not none {
@@ -165,7 +165,7 @@ internal fn Charge.price_on(self, legs: [Leg], at: Size, trip: Trip) -> Price? {
 
 // Whether this passenger is let off the charge, on a journey that starts on `start`.
 internal fn Charge.exempts(self, passenger: Passenger, start: time.Date) -> Bool {
-  claim result == @is_waived_for(passenger, start)
+  claim result == @spec_exempts(passenger, start)
 
   is_child = @exempt_under_age is some(age) and passenger.age_on(start) < age
   is_child or passenger.categories.any(category => @exempt_categories.has(category))
@@ -173,7 +173,7 @@ internal fn Charge.exempts(self, passenger: Passenger, start: time.Date) -> Bool
 
 // Returns none if this passenger pays the whole charge, on a journey that starts on `start`.
 internal fn Charge.share_for(self, passenger: Passenger, start: time.Date) -> Share? {
-  claim result == @expected_share(passenger, start)
+  claim result == @spec_share_for(passenger, start)
 
   child = try @child_share
   if passenger.age_on(start) < child.under_age { child.percent } else { none }

@@ -13,9 +13,9 @@ fn legs() -> List<Leg> {
 
 // The charge's price on each flight.
 fn prices(charge: Charge, journey: [Leg]) -> List<Price?> {
-  var trip = trips.starting_at(journey, 0, limits)
+  var trip = trips.trip_at(journey, 0, limits)
   List.filled_by(journey.size, at => {
-    if at > trip.last { trip = trips.starting_at(journey, at, limits) }
+    if at > trip.last { trip = trips.trip_at(journey, at, limits) }
     charge.price_on(journey, at, trip)
   })
 }

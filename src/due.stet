@@ -13,11 +13,11 @@ pub spec data Due { tariff: Tariff, journey: Journey, passenger: Passenger }
 pub spec fn Due.trip(self, charge: Charge, at: Int) -> Trip {
   require 0 <= at < @journey.legs.size
 
-  trips.expected_trip(@journey.legs, at, @tariff.expected_limits(charge))
+  trips.spec_trip_at(@journey.legs, at, @tariff.spec_limits_for(charge))
 }
 
 pub spec fn Due.first_of_trip(self, charge: Charge, at: Int) -> Int {
-  trips.first_of_trip(@journey.legs, at, @tariff.expected_limits(charge))
+  trips.first_of_trip(@journey.legs, at, @tariff.spec_limits_for(charge))
 }
 
 // What the charge would come to on the flight `at`, if it had no limit. It's none if the tables
@@ -27,10 +27,10 @@ pub spec fn Due.without_limit(self, charge: Charge, at: Int) -> Int? {
 
   if at < 0 or at >= @journey.legs.size { return 0 }
   fare = @passenger.fares.get(at) else return 0
-  price = charge.applicable_price(@journey.legs, at, @trip(charge, at)) else return 0
-  if charge.is_waived_for(@passenger, @journey.start) { return 0 }
-  share = charge.expected_share(@passenger, @journey.start)
-  @tariff.expected_cost(price, fare, @journey.currency, share)
+  price = charge.spec_price_on(@journey.legs, at, @trip(charge, at)) else return 0
+  if charge.spec_exempts(@passenger, @journey.start) { return 0 }
+  share = charge.spec_share_for(@passenger, @journey.start)
+  @tariff.spec_cost(price, fare, @journey.currency, share)
 }
 
 // How many flights before `at` pay the charge. One that either limit spares isn't counted.
@@ -43,7 +43,7 @@ pub spec fn Due.times_paid_before(self, charge: Charge, at: Int) -> Int {
   previous = at - 1
   on_journey = @times_paid_before(charge, previous)
   on_trip = on_journey - @times_paid_before(charge, @first_of_trip(charge, previous))
-  pays = charge.has_room(on_trip, on_journey) and @without_limit(charge, previous) != 0
+  pays = charge.spec_has_room(on_trip, on_journey) and @without_limit(charge, previous) != 0
   if pays { on_journey + 1 } else { on_journey }
 }
 
@@ -53,7 +53,7 @@ pub spec fn Due.amount(self, charge: Charge, at: Int) -> Int? {
 
   on_journey = @times_paid_before(charge, at)
   on_trip = on_journey - @times_paid_before(charge, @first_of_trip(charge, at))
-  if not charge.has_room(on_trip, on_journey) { return 0 }
+  if not charge.spec_has_room(on_trip, on_journey) { return 0 }
   @without_limit(charge, at)
 }
 
@@ -86,13 +86,13 @@ pub proof fn exempt_charge_is_first_on_trip(due: Due, charge: Charge, at: Int, u
   spec first = due.first_of_trip(charge, at)
 
   require 0 <= at < due.journey.legs.size, first <= until <= at
-  require charge.connections is :exempt, charge.is_allowed_at_stop(at, due.trip(charge, at))
+  require charge.connections is :exempt, charge.spec_fits_stop(at, due.trip(charge, at))
   decreases until
 
   claim due.times_paid_before(charge, until) == due.times_paid_before(charge, first)
 
   if until > first {
-    trips.is_a_longest_run(due.journey.legs, at, due.tariff.expected_limits(charge))
+    trips.is_a_longest_run(due.journey.legs, at, due.tariff.spec_limits_for(charge))
     exempt_charge_is_first_on_trip(due, charge, at, until - 1)
   }
 }

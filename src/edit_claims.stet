@@ -83,8 +83,8 @@ pub proof fn share_changes_nothing_for_adults(
 proof fn is_due_alike(one: Due, other: Due, before: Charge, after: Charge, at: Int) {
   require differ_only_in_charges(one.tariff, other.tariff), differ_only_in_share(before, after)
   require identical(one.journey, other.journey), identical(one.passenger, other.passenger)
-  require before.expected_share(one.passenger, one.journey.start)
-    == after.expected_share(one.passenger, one.journey.start)
+  require before.spec_share_for(one.passenger, one.journey.start)
+    == after.spec_share_for(one.passenger, one.journey.start)
   decreases at
   claim one.without_limit(before, at) == other.without_limit(after, at)
   claim one.times_paid_before(before, at) == other.times_paid_before(after, at)

@@ -66,7 +66,11 @@ pub spec fn elapsed_between(inbound: Flight, outbound: Flight) -> Int {
   outbound.departs.instant.micros() - inbound.arrives.instant.micros()
 }
 
-pub spec fn is_domestic_stop(inbound: Flight, outbound: Flight, airports: Airports) -> Bool {
+pub spec fn spec_stays_in_one_country(
+  inbound: Flight,
+  outbound: Flight,
+  airports: Airports,
+) -> Bool {
   home = airports.get(inbound.from)
   airports.get(inbound.to) == home
     and airports.get(outbound.from) == home
@@ -79,7 +83,7 @@ pub spec fn is_connection(
   airports: Airports,
   limits: ConnectionLimits,
 ) -> Bool {
-  is_domestic = is_domestic_stop(inbound, outbound, airports)
+  is_domestic = spec_stays_in_one_country(inbound, outbound, airports)
   minutes = if is_domestic { limits.domestic_minutes } else { limits.international_minutes }
   elapsed_between(inbound, outbound) <= minutes * 60_000_000
 }
@@ -106,7 +110,11 @@ pub spec fn is_unbroken_connection(
 }
 
 // The first reason that would break a connection between two flights.
-pub spec fn expected_break(inbound: Flight, outbound: Flight, airports: Airports) -> BreakReason? {
+pub spec fn spec_break_reason(
+  inbound: Flight,
+  outbound: Flight,
+  airports: Airports,
+) -> BreakReason? {
   if changes_country(inbound, outbound, airports) { return :changing_country }
   if turns_back(inbound, outbound, airports) { return :turning_back }
   none
@@ -123,7 +131,8 @@ pub spec fn is_stop_between(
   connects = is_connection(inbound, outbound, airports, limits)
   stop.wait.micros() == elapsed_between(inbound, outbound)
     and (stop.kind is :connection) == connects
-    and stop.broken_by == if connects { expected_break(inbound, outbound, airports) } else { none }
+    and stop.broken_by
+      == if connects { spec_break_reason(inbound, outbound, airports) } else { none }
 }
 
 // Whether there are flights, and their times are in order. Their airports needn't join up.
@@ -145,24 +154,24 @@ pub spec fn has_known_airports(flights: [Flight], airports: Airports) -> Bool {
 }
 
 // The layover before the flight `at`. There's none at either end of the journey.
-pub spec fn expected_layover(flights: [Flight], at: Int, airports: Airports) -> Layover? {
+pub spec fn spec_layover_before(flights: [Flight], at: Int, airports: Airports) -> Layover? {
   if at <= 0 or at >= flights.size { return none }
   Layover {
     wait: flights[at].departs.instant - flights[at - 1].arrives.instant,
-    is_domestic: is_domestic_stop(flights[at - 1], flights[at], airports),
-    break_reason: expected_break(flights[at - 1], flights[at], airports),
+    is_domestic: spec_stays_in_one_country(flights[at - 1], flights[at], airports),
+    break_reason: spec_break_reason(flights[at - 1], flights[at], airports),
   }
 }
 
 // Each flight's own airports, the countries that the tables give them, and the layover before it.
-pub spec fn expected_legs(flights: [Flight], airports: Airports) -> [Leg] {
+pub spec fn spec_legs_of(flights: [Flight], airports: Airports) -> [Leg] {
   require has_known_airports(flights, airports)
 
   range_list(0, flights.size).map(at => Leg {
     from: Place { airport: flights[at].from, country: airports[flights[at].from] },
     to: Place { airport: flights[at].to, country: airports[flights[at].to] },
     is_domestic: airports[flights[at].from] == airports[flights[at].to],
-    layover_before: expected_layover(flights, at, airports),
+    layover_before: spec_layover_before(flights, at, airports),
   })
 }
 
@@ -183,7 +192,7 @@ fn stays_in_one_country(inbound: Flight, outbound: Flight, airports: Airports) -
 
 fn layover_before(flights: [Flight], at: Size, airports: Airports) -> Layover? {
   require at < flights.size
-  claim result == expected_layover(flights, at, airports)
+  claim result == spec_layover_before(flights, at, airports)
 
   inbound = try flights.get(at - 1)
   outbound = flights[at]
@@ -231,7 +240,7 @@ pub fn legs_of(flights: [Flight], airports: Airports) -> List<Leg> {
     == (is_in_order(flights)
       and has_plausible_durations(flights)
       and has_known_airports(flights, airports))
-  claim if succeeds { result == expected_legs(flights, airports) }
+  claim if succeeds { result == spec_legs_of(flights, airports) }
   claim if succeeds { result.size == flights.size and flights.size > 0 }
   claim if succeeds { result[0].layover_before is none }
   claim if succeeds {

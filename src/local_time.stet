@@ -26,7 +26,8 @@ pub LocalTime is FromText {
   }
 }
 
-// The day that the local clock is in, which begins at its own midnight.
+// The day that the local clock is in, which begins at its own midnight. This is the rule that
+// judges `date`. It has no spec_ in its name because a site's own claims may call it by this one.
 pub spec fn LocalTime.calendar_day(self) -> time.Date {
   time.date_of_epoch_day((@instant.micros() + @offset * 60_000_000).floor_div(86_400_000_000))
 }

@@ -66,7 +66,7 @@ pub spec fn is_rounded(amount: Int, numerator: Int, denominator: Int, currency: 
 }
 
 // The one amount that `is_rounded` allows, however large it is.
-internal spec fn Currency.rounded(self, numerator: Int, denominator: Int) -> Int {
+internal spec fn Currency.spec_round(self, numerator: Int, denominator: Int) -> Int {
   require numerator >= 0, denominator >= 1
   claim result >= 0 and is_rounded(result, numerator, denominator, self)
 
@@ -87,7 +87,7 @@ pub spec fn is_exact_if_it_fits(result: Amount?, exact: Int) -> Bool {
 fn Currency.round(self, numerator: i128, denominator: Int) -> Amount? {
   require numerator >= 0, denominator >= 1
   claim if result is some(amount) { is_rounded(amount, numerator, denominator, self) }
-  claim is_exact_if_it_fits(result, @rounded(numerator, denominator))
+  claim is_exact_if_it_fits(result, @spec_round(numerator, denominator))
 
   // Rounding never moves a charge by a whole step.
   claim if result is some(amount) {
@@ -108,19 +108,19 @@ fn Currency.round(self, numerator: i128, denominator: Int) -> Amount? {
 }
 
 // What's paid of a charge whose exact value is `numerator / denominator` smallest units.
-spec fn Currency.rounded_share(self, numerator: Int, denominator: Int, share: Share?) -> Int {
+spec fn Currency.spec_round_share(self, numerator: Int, denominator: Int, share: Share?) -> Int {
   require numerator >= 0, denominator >= 1
-  claim 0 <= result <= @rounded(numerator, denominator)
+  claim 0 <= result <= @spec_round(numerator, denominator)
 
-  percent = share else return @rounded(numerator, denominator)
-  @rounded(numerator * percent, denominator * 100)
+  percent = share else return @spec_round(numerator, denominator)
+  @spec_round(numerator * percent, denominator * 100)
 }
 
 // The share is taken first, so that the charge is still rounded only once. Returns none if the
 // result is too large for an Amount.
 fn Currency.round_share(self, numerator: i128, denominator: Int, share: Share?) -> Amount? {
   require numerator >= 0, 1 <= denominator <= Int.max_value() / 100
-  claim is_exact_if_it_fits(result, @rounded_share(numerator, denominator, share))
+  claim is_exact_if_it_fits(result, @spec_round_share(numerator, denominator, share))
 
   // Rounding never moves a share by a whole step from that percentage of the exact charge.
   claim if result is some(amount) and share is some(paid) {
@@ -136,13 +136,13 @@ fn Currency.round_share(self, numerator: i128, denominator: Int, share: Share?) 
 }
 
 // What's paid of a fixed charge that's already in this currency.
-internal spec fn Currency.rounded_fixed(self, amount: Amount, share: Share?) -> Int {
-  if share is none { amount } else { min(@rounded_share(amount, 1, share), amount) }
+internal spec fn Currency.spec_share_of(self, amount: Amount, share: Share?) -> Int {
+  if share is none { amount } else { min(@spec_round_share(amount, 1, share), amount) }
 }
 
 // The whole of a fixed charge isn't rounded, so rounding a share of it up could overtake it.
 internal fn Currency.share_of(self, amount: Amount, share: Share?) -> Amount {
-  claim result == @rounded_fixed(amount, share)
+  claim result == @spec_share_of(amount, share)
   claim if share is some(paid) {
     (result - @round_to) * 100 < amount * paid < (result + @round_to) * 100
   }
@@ -156,13 +156,13 @@ internal fn Currency.share_of(self, amount: Amount, share: Share?) -> Amount {
 }
 
 // A percentage has 4 places.
-internal spec fn Currency.rounded_percent(
+internal spec fn Currency.spec_percent_of(
   self,
   fare: Amount,
   percent: Percent,
   share: Share?,
 ) -> Int {
-  @rounded_share(fare * percent.units, 100 * 10_000, share)
+  @spec_round_share(fare * percent.units, 100 * 10_000, share)
 }
 
 // Returns none if the result is too large for an Amount.
@@ -172,20 +172,20 @@ internal fn Currency.percent_of(
   percent: Percent,
   share: Share? = none,
 ) -> Amount? {
-  claim is_exact_if_it_fits(result, @rounded_percent(fare, percent, share))
+  claim is_exact_if_it_fits(result, @spec_percent_of(fare, percent, share))
 
   @round_share(i128(fare) * percent.units, 1_000_000, share)
 }
 
 // The rounded value in this currency of `amount` in `from`. A rate has 12 places.
-internal spec fn Currency.rounded_conversion(
+internal spec fn Currency.spec_convert(
   self,
   amount: Amount,
   from: Currency,
   rate: ExchangeRate,
   share: Share?,
 ) -> Int {
-  @rounded_share(amount * rate.units, 10.power(12 + from.decimals - @decimals), share)
+  @spec_round_share(amount * rate.units, 10.power(12 + from.decimals - @decimals), share)
 }
 
 // Converts an amount of the currency `from` into this one. Returns none if the result is too large
@@ -197,7 +197,7 @@ internal fn Currency.convert(
   rate: ExchangeRate,
   share: Share? = none,
 ) -> Amount? {
-  claim is_exact_if_it_fits(result, @rounded_conversion(amount, from, rate, share))
+  claim is_exact_if_it_fits(result, @spec_convert(amount, from, rate, share))
 
   @round_share(i128(amount) * rate.units, 10.pow(12 + from.decimals - @decimals), share)
 }

@@ -51,22 +51,22 @@ pub BookingError is Shown {
 }
 
 // The journey that the claims judge a booking by, worked out from the booking and the tables alone.
-pub spec fn expected_journey(tariff: Tariff, booking: Booking) -> Journey {
+pub spec fn spec_journey(tariff: Tariff, booking: Booking) -> Journey {
   require booking.flights.size > 0,
     itinerary.has_known_airports(booking.flights, tariff.tables.airports)
 
   Journey {
     currency: booking.currency,
     start: booking.flights[0].departs.calendar_day(),
-    legs: itinerary.expected_legs(booking.flights, tariff.tables.airports),
+    legs: itinerary.spec_legs_of(booking.flights, tariff.tables.airports),
   }
 }
 
 pub spec fn are_valid_passengers(passengers: [Passenger], journey: Journey) -> Bool {
   passengers.size > 0 and every passenger in passengers {
     passenger.fares.size == journey.legs.size
-      and not passenger.is_under(0, journey.start)
-      and passenger.is_under(150, journey.start)
+      and not passenger.spec_is_under(0, journey.start)
+      and passenger.spec_is_under(150, journey.start)
   }
 }
 
@@ -80,7 +80,7 @@ pub spec fn is_valid(tariff: Tariff, booking: Booking) -> Bool {
     and itinerary.is_in_order(booking.flights)
     and itinerary.has_plausible_durations(booking.flights)
     and itinerary.has_known_airports(booking.flights, tariff.tables.airports)
-    and are_valid_passengers(booking.passengers, expected_journey(tariff, booking))
+    and are_valid_passengers(booking.passengers, spec_journey(tariff, booking))
     and have_allowed_categories(booking.passengers, tariff)
 }
 
@@ -92,7 +92,7 @@ pub spec fn is_connecting_after(tariff: Tariff, booking: Booking, charge: Charge
       booking.flights[at],
       booking.flights[at + 1],
       tariff.tables.airports,
-      tariff.expected_limits(charge),
+      tariff.spec_limits_for(charge),
     )
 }
 
@@ -100,7 +100,7 @@ pub spec fn is_connecting_after(tariff: Tariff, booking: Booking, charge: Charge
 pub spec fn due_of(tariff: Tariff, booking: Booking, who: Int) -> Due {
   require is_valid(tariff, booking), 0 <= who < booking.passengers.size
 
-  Due { tariff, journey: expected_journey(tariff, booking), passenger: booking.passengers[who] }
+  Due { tariff, journey: spec_journey(tariff, booking), passenger: booking.passengers[who] }
 }
 
 pub spec fn total_due(tariff: Tariff, journey: Journey, passengers: [Passenger]) -> Int {
@@ -147,7 +147,7 @@ pub fn price(tariff: Tariff, booking: Booking) -> Breakdown {
   // Every booking that can be priced is, and no other.
   claim succeeds
     == (is_valid(tariff, booking)
-      and has_a_price(tariff, expected_journey(tariff, booking), booking.passengers))
+      and has_a_price(tariff, spec_journey(tariff, booking), booking.passengers))
 
   // A mistyped date can't hide more than 48 hours of a priced journey inside one flight.
   claim if succeeds {
@@ -210,7 +210,7 @@ pub fn price(tariff: Tariff, booking: Booking) -> Breakdown {
   // Each ticket is its passenger's own, and lists every charge that's due, at its cost, and no
   // other.
   claim if succeeds {
-    expected = expected_journey(tariff, booking)
+    expected = spec_journey(tariff, booking)
     every at, ticket in result.tickets {
       due = Due { tariff, journey: expected, passenger: booking.passengers[at] }
       ticket.is_made_out_to(due.passenger, expected.legs)
@@ -229,7 +229,7 @@ pub fn price(tariff: Tariff, booking: Booking) -> Breakdown {
   journey = Journey { currency: booking.currency, start: booking.flights[0].departs.date(), legs }
 
   // This carries what's proved of each ticket over to the journey that the claims speak of.
-  prove journey == expected_journey(tariff, booking)
+  prove journey == spec_journey(tariff, booking)
 
   check_passengers(booking.passengers, journey)
   check_categories(booking.passengers, tariff)

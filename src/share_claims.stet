@@ -40,8 +40,8 @@ pub proof fn share_is_within_full_amount(
 
   trip = due.trip(charge, at)
   rates_ignore_shares(charge, Charge { ..charge, child_share: none }, due.journey.legs, at, trip)
-  if charge.applicable_price(due.journey.legs, at, trip) is some(applicable) {
-    share = charge.expected_share(due.passenger, due.journey.start)
+  if charge.spec_price_on(due.journey.legs, at, trip) is some(applicable) {
+    share = charge.spec_share_for(due.passenger, due.journey.start)
     share_is_within_cost(tariff, applicable, flight.fare, booking.currency, share)
   }
 }
@@ -51,7 +51,10 @@ pub spec fn is_too_old_for_share(charge: Charge, booking: Booking, who: Int) -> 
   require booking.flights.size > 0, 0 <= who < booking.passengers.size
 
   child = charge.child_share else return true
-  not booking.passengers[who].is_under(child.under_age, booking.flights[0].departs.calendar_day())
+  not booking.passengers[who].spec_is_under(
+    child.under_age,
+    booking.flights[0].departs.calendar_day(),
+  )
 }
 
 pub spec fn differ_only_in_share(one: Charge, other: Charge) -> Bool {
@@ -60,5 +63,5 @@ pub spec fn differ_only_in_share(one: Charge, other: Charge) -> Bool {
 
 proof fn rates_ignore_shares(one: Charge, other: Charge, legs: [Leg], at: Int, trip: Trip) {
   require differ_only_in_share(one, other), trip.first <= at <= trip.last < legs.size
-  claim one.applicable_price(legs, at, trip) == other.applicable_price(legs, at, trip)
+  claim one.spec_price_on(legs, at, trip) == other.spec_price_on(legs, at, trip)
 }

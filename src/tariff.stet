@@ -141,13 +141,13 @@ pub fn Tariff.new(take tables: Tables) -> Tariff fails TablesError {
   Tariff { tables }
 }
 
-internal spec fn Tariff.expected_limits(self, charge: Charge) -> ConnectionLimits {
+internal spec fn Tariff.spec_limits_for(self, charge: Charge) -> ConnectionLimits {
   if charge.connection_limits is some(own) { own } else { @tables.connection_limits }
 }
 
 // The connection limits that this charge goes by.
 internal fn Tariff.limits_for(self, charge: Charge) -> ConnectionLimits {
-  claim result == @expected_limits(charge)
+  claim result == @spec_limits_for(charge)
 
   charge.connection_limits else @tables.connection_limits
 }
@@ -158,7 +158,7 @@ internal fn Tariff.currency(self, code: CurrencyCode) -> Currency {
 
 // What `price`, or a share of it, comes to on a flight with this fare, in the currency `to`,
 // however large that is. It's none if the tables lack a currency or an exchange rate that it needs.
-internal spec fn Tariff.expected_cost(
+internal spec fn Tariff.spec_cost(
   self,
   price: Price,
   fare: Amount,
@@ -171,13 +171,13 @@ internal spec fn Tariff.expected_cost(
 
   currency = try @tables.currencies.get(to)
   match price {
-    :percent(percent) => currency.rounded_percent(fare, percent, share)
+    :percent(percent) => currency.spec_percent_of(fare, percent, share)
     :fixed(fixed) if fixed.currency == to or fixed.amount == 0 =>
-      currency.rounded_fixed(fixed.amount, share)
+      currency.spec_share_of(fixed.amount, share)
     :fixed(fixed) => {
       from = try @tables.currencies.get(fixed.currency)
       rates = try @tables.exchange_rates.get(fixed.currency)
-      currency.rounded_conversion(fixed.amount, from, try rates.get(to), share)
+      currency.spec_convert(fixed.amount, from, try rates.get(to), share)
     }
   }
 }
@@ -190,8 +190,8 @@ pub proof fn share_is_within_cost(
   to: CurrencyCode,
   share: Share?,
 ) {
-  spec whole = tariff.expected_cost(price, fare, to, none)
-  spec paid = tariff.expected_cost(price, fare, to, share)
+  spec whole = tariff.spec_cost(price, fare, to, none)
+  spec paid = tariff.spec_cost(price, fare, to, share)
 
   claim (paid is none) == (whole is none) and (paid else 0) <= (whole else 0)
 }
@@ -216,7 +216,7 @@ internal fn Tariff.cost(
   to: CurrencyCode,
   share: Share? = none,
 ) -> Amount {
-  spec expected = @expected_cost(price, fare, to, share)
+  spec expected = @spec_cost(price, fare, to, share)
 
   claim succeeds == (expected is some(amount) and amount <= Int.max_value())
   claim if succeeds { expected == some(result) }

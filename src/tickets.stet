@@ -55,7 +55,7 @@ internal spec fn FlightPrice.spares_child(
   start: time.Date,
 ) -> Bool {
   every code, charge in tariff.tables.charges {
-    if charge.exempt_under_age is some(age) and passenger.is_under(age, start) {
+    if charge.exempt_under_age is some(age) and passenger.spec_is_under(age, start) {
       not @charges.has(code)
     }
   }
@@ -83,7 +83,7 @@ pub proof fn listed_charges_apply(flight: FlightPrice, due: Due, at: Int) {
   require 0 <= at < due.journey.legs.size, flight.lists_what_is_due(due, at)
   claim flight.spares_categories(due.tariff, due.passenger)
   claim every code, charge in due.tariff.tables.charges {
-    if flight.charges.has(code) { charge.is_allowed_at_stop(at, due.trip(charge, at)) }
+    if flight.charges.has(code) { charge.spec_fits_stop(at, due.trip(charge, at)) }
   }
 }
 
@@ -137,7 +137,7 @@ fn Tally.charge_flight(
   claim if succeeds { @has_reached(due, charge, at + 1) }
 
   if at > @trip.last {
-    @trip = trips.starting_at(journey.legs, at, tariff.limits_for(charge))
+    @trip = trips.trip_at(journey.legs, at, tariff.limits_for(charge))
     @paid_on_trip = 0
   }
 
@@ -224,7 +224,7 @@ pub fn price_ticket(tariff: Tariff, journey: Journey, passenger: Passenger) -> T
   }
 
   var tallies = tariff.tables.charges.map((_, charge) => {
-    Tally { trip: trips.starting_at(journey.legs, 0, tariff.limits_for(charge)) }
+    Tally { trip: trips.trip_at(journey.legs, 0, tariff.limits_for(charge)) }
   })
 
   var flights = List<FlightPrice>()

@@ -8,12 +8,12 @@ import ./trips
 pub proof fn trips_follow_connections(tariff: Tariff, booking: Booking, charge: Charge, at: Size) {
   require is_valid(tariff, booking), at < booking.flights.size
 
-  spec legs = expected_journey(tariff, booking).legs
-  spec limits = tariff.expected_limits(charge)
-  spec trip = trips.expected_trip(legs, at, limits)
+  spec legs = spec_journey(tariff, booking).legs
+  spec limits = tariff.spec_limits_for(charge)
+  spec trip = trips.spec_trip_at(legs, at, limits)
 
   claim trip.first <= at <= trip.last < booking.flights.size
-  claim every other in trip.first..=trip.last { trips.expected_trip(legs, other, limits) == trip }
+  claim every other in trip.first..=trip.last { trips.spec_trip_at(legs, other, limits) == trip }
   claim every other in trip.first..trip.last { is_connecting_after(tariff, booking, charge, other) }
   claim not is_connecting_after(tariff, booking, charge, trip.first - 1)
   claim not is_connecting_after(tariff, booking, charge, trip.last)
@@ -38,10 +38,10 @@ pub spec fn are_in_one_country(tariff: Tariff, booking: Booking, first: Int, las
 proof fn legs_connect_as_flights_do(tariff: Tariff, booking: Booking, charge: Charge) {
   require is_valid(tariff, booking)
 
-  spec legs = expected_journey(tariff, booking).legs
+  spec legs = spec_journey(tariff, booking).legs
 
   claim every at: Int {
-    trips.connects_before(legs, at + 1, tariff.expected_limits(charge))
+    trips.spec_connects_before(legs, at + 1, tariff.spec_limits_for(charge))
       == is_connecting_after(tariff, booking, charge, at)
   }
 }
@@ -56,7 +56,7 @@ proof fn domestic_legs_share_a_country(
   require is_valid(tariff, booking), 0 <= first <= last < booking.flights.size
   require every at in first..last { is_connecting_after(tariff, booking, charge, at) }
 
-  spec legs = expected_journey(tariff, booking).legs
+  spec legs = spec_journey(tariff, booking).legs
 
   decreases last
 

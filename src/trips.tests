@@ -8,7 +8,7 @@ fn first_trip(
   limits: ConnectionLimits = helpers.limits,
 ) -> Trip {
   legs = itinerary.legs_of(flights_through(route, waits), airports)
-  starting_at(legs, 0, limits)
+  trip_at(legs, 0, limits)
 }
 
 test "a lone flight is a trip" {
@@ -49,5 +49,5 @@ test "turning back or changing country ends a trip, however long the limits are"
 
   var flights = flights_through(["JFK", "LHR", "EDI"], [100h])
   flights[1].from = "NRT"
-  expect starting_at(itinerary.legs_of(flights, airports), 0, endless).last == 0
+  expect trip_at(itinerary.legs_of(flights, airports), 0, endless).last == 0
 }
