@@ -45,8 +45,8 @@ pub type Route = domestic | international
 // A percentage is taken of the flight's base fare, and never of other charges.
 pub type Price = fixed(Money) | percent(Percent)
 
-// The spec functions here restate README.md's rules for the claims. They mustn't call the code that
-// they judge, or one slip would change both.
+// Each spec_NAME below restates one of README.md's rules, and the function NAME after it is proved
+// to agree. A rule mustn't call the code that it judges, or one slip would change both.
 
 // Whether the charge's rule for connections lets it apply to the flight `at`, which is in `trip`.
 internal spec fn Charge.spec_fits_stop(self, at: Int, trip: Trip) -> Bool {
@@ -59,62 +59,6 @@ internal spec fn Charge.spec_fits_stop(self, at: Int, trip: Trip) -> Bool {
     (:only, :departure) => connects_before
     (:only, :arrival) => connects_after
   }
-}
-
-pub spec fn is_place_allowed(place: Place, condition: Area?) -> Bool {
-  area = condition else return true
-  any code in area { code == place.airport or code == place.country }
-}
-
-pub spec fn is_route_allowed(is_domestic: Bool, condition: Route?) -> Bool {
-  match condition {
-    none => true
-    some(:domestic) => is_domestic
-    some(:international) => not is_domestic
-  }
-}
-
-// Whether the flight `at` and its trip meet all of the rate's conditions.
-internal spec fn Rate.spec_covers(self, legs: [Leg], at: Int, trip: Trip) -> Bool {
-  require trip.first <= at <= trip.last < legs.size
-
-  is_place_allowed(legs[at].from, @from)
-    and is_place_allowed(legs[at].to, @to)
-    and is_route_allowed(legs[at].is_domestic, @route)
-    and is_place_allowed(legs[trip.first].from, @trip_from)
-    and is_place_allowed(legs[trip.last].to, @trip_to)
-    and is_route_allowed(trip.is_domestic, @trip_route)
-}
-
-// The price of the first rate that the flight meets, or none if the charge doesn't apply to it.
-internal spec fn Charge.spec_price_on(self, legs: [Leg], at: Int, trip: Trip) -> Price? {
-  opaque
-
-  require trip.first <= at <= trip.last < legs.size
-
-  if not @spec_fits_stop(at, trip) { return none }
-  first = try @rates.find_where(rate => rate.spec_covers(legs, at, trip))
-  @rates[first].price
-}
-
-// Whether the passenger is too young for the charge on `start`, or in a category that it exempts.
-internal spec fn Charge.spec_exempts(self, passenger: Passenger, start: time.Date) -> Bool {
-  (@exempt_under_age is some(age) and passenger.spec_is_under(age, start))
-    or any category in @exempt_categories { passenger.categories.has(category) }
-}
-
-// The share that the passenger pays by their age on `start`, or none if they pay in full.
-internal spec fn Charge.spec_share_for(self, passenger: Passenger, start: time.Date) -> Share? {
-  match @child_share {
-    some(child) if passenger.spec_is_under(child.under_age, start) => child.percent
-    _ => none
-  }
-}
-
-// Whether both limits allow one more payment, after this many.
-internal spec fn Charge.spec_has_room(self, on_trip: Int, on_journey: Int) -> Bool {
-  (if @max_per_trip is some(per_trip) { on_trip < per_trip })
-    and if @max_per_journey is some(per_journey) { on_journey < per_journey }
 }
 
 internal fn Charge.fits_stop(self, at: Size, trip: Trip) -> Bool {
@@ -132,7 +76,30 @@ internal fn Charge.fits_stop(self, at: Size, trip: Trip) -> Bool {
   }
 }
 
-fn Route.matches(self, is_domestic: Bool) -> Bool { (self is :domestic) == is_domestic }
+spec fn Route.spec_matches(self, is_domestic: Bool) -> Bool {
+  match self {
+    :domestic => is_domestic
+    :international => not is_domestic
+  }
+}
+
+fn Route.matches(self, is_domestic: Bool) -> Bool {
+  claim result == @spec_matches(is_domestic)
+
+  (self is :domestic) == is_domestic
+}
+
+// Whether the flight `at` and its trip meet all of the rate's conditions.
+internal spec fn Rate.spec_covers(self, legs: [Leg], at: Int, trip: Trip) -> Bool {
+  require trip.first <= at <= trip.last < legs.size
+
+  (if @from is some(area) { legs[at].from.spec_is_in(area) })
+    and (if @to is some(area) { legs[at].to.spec_is_in(area) })
+    and (if @route is some(route) { route.spec_matches(legs[at].is_domestic) })
+    and (if @trip_from is some(area) { legs[trip.first].from.spec_is_in(area) })
+    and (if @trip_to is some(area) { legs[trip.last].to.spec_is_in(area) })
+    and if @trip_route is some(route) { route.spec_matches(trip.is_domestic) }
+}
 
 internal fn Rate.covers(self, legs: [Leg], at: Size, trip: Trip) -> Bool {
   require trip.first <= at <= trip.last < legs.size
@@ -146,6 +113,17 @@ internal fn Rate.covers(self, legs: [Leg], at: Size, trip: Trip) -> Bool {
   if @trip_from is some(area) and not legs[trip.first].from.is_in(area) { return false }
   if @trip_to is some(area) and not legs[trip.last].to.is_in(area) { return false }
   true
+}
+
+// The price of the first rate that the flight meets, or none if the charge doesn't apply to it.
+internal spec fn Charge.spec_price_on(self, legs: [Leg], at: Int, trip: Trip) -> Price? {
+  opaque
+
+  require trip.first <= at <= trip.last < legs.size
+
+  if not @spec_fits_stop(at, trip) { return none }
+  first = try @rates.find_where(rate => rate.spec_covers(legs, at, trip))
+  @rates[first].price
 }
 
 // Returns none if the charge doesn't apply to the flight `at`, which is in `trip`.
@@ -163,12 +141,26 @@ internal fn Charge.price_on(self, legs: [Leg], at: Size, trip: Trip) -> Price? {
   rate.price
 }
 
+// Whether the passenger is too young for the charge on `start`, or in a category that it exempts.
+internal spec fn Charge.spec_exempts(self, passenger: Passenger, start: time.Date) -> Bool {
+  (@exempt_under_age is some(age) and passenger.spec_is_under(age, start))
+    or any category in @exempt_categories { passenger.categories.has(category) }
+}
+
 // Whether this passenger is let off the charge, on a journey that starts on `start`.
 internal fn Charge.exempts(self, passenger: Passenger, start: time.Date) -> Bool {
   claim result == @spec_exempts(passenger, start)
 
-  is_child = @exempt_under_age is some(age) and passenger.age_on(start) < age
+  is_child = @exempt_under_age is some(age) and passenger.is_under(age, start)
   is_child or passenger.categories.any(category => @exempt_categories.has(category))
+}
+
+// The share that the passenger pays by their age on `start`, or none if they pay in full.
+internal spec fn Charge.spec_share_for(self, passenger: Passenger, start: time.Date) -> Share? {
+  match @child_share {
+    some(child) if passenger.spec_is_under(child.under_age, start) => child.percent
+    _ => none
+  }
 }
 
 // Returns none if this passenger pays the whole charge, on a journey that starts on `start`.
@@ -176,11 +168,20 @@ internal fn Charge.share_for(self, passenger: Passenger, start: time.Date) -> Sh
   claim result == @spec_share_for(passenger, start)
 
   child = try @child_share
-  if passenger.age_on(start) < child.under_age { child.percent } else { none }
+  if passenger.is_under(child.under_age, start) { child.percent } else { none }
 }
 
-// Whether a passenger who has paid the charge this often has reached either of its limits.
-internal fn Charge.is_used_up(self, paid_on_trip: Int, paid_on_journey: Int) -> Bool {
-  (@max_per_trip is some(per_trip) and paid_on_trip >= per_trip)
-    or (@max_per_journey is some(per_journey) and paid_on_journey >= per_journey)
+// Whether both limits allow one more payment, after this many.
+internal spec fn Charge.spec_has_room(self, on_trip: Int, on_journey: Int) -> Bool {
+  (if @max_per_trip is some(per_trip) { on_trip < per_trip })
+    and if @max_per_journey is some(per_journey) { on_journey < per_journey }
+}
+
+// Whether a passenger who has paid the charge this often is still below both of its limits.
+internal fn Charge.has_room(self, paid_on_trip: Int, paid_on_journey: Int) -> Bool {
+  claim result == @spec_has_room(paid_on_trip, paid_on_journey)
+
+  if @max_per_trip is some(per_trip) and paid_on_trip >= per_trip { return false }
+  if @max_per_journey is some(per_journey) and paid_on_journey >= per_journey { return false }
+  true
 }

@@ -16,8 +16,14 @@ internal spec fn Passenger.spec_is_under(self, age: Int, date: time.Date) -> Boo
     or (date.year == year and date.month * 100 + date.day < @born.month * 100 + @born.day)
 }
 
+internal fn Passenger.is_under(self, age: Int, date: time.Date) -> Bool {
+  claim result == @spec_is_under(age, date)
+
+  @age_on(date) < age
+}
+
 // The passenger's age in whole years, which is negative before they're born.
-internal fn Passenger.age_on(self, date: time.Date) -> Int {
+fn Passenger.age_on(self, date: time.Date) -> Int {
   claim every age: Int { (result < age) == @spec_is_under(age, date) }
 
   years = date.year - @born.year

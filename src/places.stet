@@ -11,7 +11,15 @@ pub type Airports = Map<AirportCode, CountryCode>
 
 pub data Place { airport: AirportCode, country: CountryCode }
 
-pub fn Place.is_in(self, area: Area) -> Bool { area.has(@airport) or area.has(@country) }
+pub spec fn Place.spec_is_in(self, area: Area) -> Bool {
+  any code in area { code == @airport or code == @country }
+}
+
+pub fn Place.is_in(self, area: Area) -> Bool {
+  claim result == @spec_is_in(area)
+
+  area.has(@airport) or area.has(@country)
+}
 
 fn is_code(text: Str, size: Int) -> Bool {
   text.size == size and text.bytes.all(byte => byte is 'A'..='Z')

@@ -123,7 +123,7 @@ fn check_passengers(passengers: [Passenger], journey: Journey) {
     // A mistyped year would otherwise earn every child's exemption.
     if passenger.born > journey.start { fail BookingError.not_born_yet(at + 1) }
 
-    if passenger.age_on(journey.start) >= impossible_age { fail BookingError.too_old(at + 1) }
+    if not passenger.is_under(impossible_age, journey.start) { fail BookingError.too_old(at + 1) }
   }
 }
 

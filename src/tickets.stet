@@ -143,7 +143,7 @@ fn Tally.charge_flight(
 
   price = charge.price_on(journey.legs, at, @trip) else return 0
   if charge.exempts(passenger, journey.start) { return 0 }
-  if charge.is_used_up(@paid_on_trip, @paid_on_journey) { return 0 }
+  if not charge.has_room(@paid_on_trip, @paid_on_journey) { return 0 }
   share = charge.share_for(passenger, journey.start)
   amount = tariff.cost(price, passenger.fares[at], journey.currency, share)
   if amount > 0 {

@@ -49,8 +49,11 @@ pub proof fn is_a_longest_run(legs: [Leg], at: Int, limits: ConnectionLimits) {
   }
 }
 
-fn continues_trip(leg: Leg, limits: ConnectionLimits) -> Bool {
-  layover = leg.layover_before else return false
+fn connects_before(legs: [Leg], at: Size, limits: ConnectionLimits) -> Bool {
+  require 0 < at < legs.size
+  claim result == spec_connects_before(legs, at, limits)
+
+  layover = legs[at].layover_before else return false
   stop = layover.to_stop(limits)
   stop.kind is :connection and stop.broken_by is none
 }
@@ -63,7 +66,7 @@ pub inline fn trip_at(legs: [Leg], first: Size, limits: ConnectionLimits) -> Tri
   claim result == spec_trip_at(legs, first, limits)
 
   var last = first, is_domestic = legs[first].is_domestic
-  while last + 1 < legs.size and continues_trip(legs[last + 1], limits) {
+  while last + 1 < legs.size and connects_before(legs, last + 1, limits) {
     last += 1
     is_domestic = is_domestic and legs[last].is_domestic
   }
