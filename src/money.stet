@@ -6,36 +6,73 @@ import json { Json }
 // A count of a currency's smallest unit, such as cents.
 pub type Amount = Int where it >= 0
 
-pub type Percent = Decimal(4) where it >= 0
-
 // The percentage of a charge that someone pays. Where it's optional, none means the whole charge.
 pub type Share = Int where 1 <= it <= 99
+
+pub type Percent = Decimal(4) where it >= 0
 
 // How many whole units of one currency a whole unit of another one buys.
 pub type ExchangeRate = Decimal(12) where it > 0
 
-// JSON's own reader calls a number with too many places "out of range" if it has an exponent. So
-// these two types give their own reasons, and otherwise read and write as any Decimal does.
+// These have to match the two types above, since Decimal() takes only a literal.
+const percent_places = 4
+const exchange_rate_places = 12
+
+const hundred_percent: Percent = 100
+
+// How a Percent or an ExchangeRate is read from JSON. The standard reader calls a number with too
+// many places "out of range" if it has an exponent, so this one gives reasons of its own.
+data DecimalReader {
+  places: Int,
+  least_units: Int,
+  too_small: Text,  // The reason for a number below the least.
+  misfit: Text,     // The reason for any other value that's refused.
+}
+
+const percent_reader = DecimalReader {
+  places: percent_places,
+  least_units: 0,
+  too_small: "must be at least 0",
+  misfit: describe_misfit(percent_places, "from 0 to {Percent.units(Int.max_value())}"),
+}
+
+const exchange_rate_reader = DecimalReader {
+  places: exchange_rate_places,
+  least_units: 1,
+  too_small: "must be more than 0",
+  misfit: describe_misfit(
+    exchange_rate_places,
+    "above 0 and up to {ExchangeRate.units(Int.max_value())}",
+  ),
+}
+
+fn describe_misfit(places: Int, range: Str) -> Text {
+  "must be a number with at most {places} places, {range}"
+}
+
+fn DecimalReader.read_units<I: format.Reader of json.In>(self, edit input: I) -> Int? {
+  from self  // The input keeps the reason for a refusal.
+  claim if result is some(count) { count >= @least_units }
+
+  units = try input.read_or_unfit(input.units(@places), @misfit)
+  input.read_or_unfit(if units >= @least_units { units } else { none }, @too_small)
+}
+
 pub Percent is Json {
-  fn put_to(self, edit out: json.Out, _: format.Levels) { out.put_units(@units, 4) }
+  fn put_to(self, edit out: json.Out, _: format.Levels) { out.put_units(@units, percent_places) }
 
   fn get_from<I: format.Reader of json.In>(edit input: I, _: format.Levels) -> Percent? {
-    misfit = "must be a number with at most 4 places, from 0 to 922337203685477.5807"
-    units = try input.read_or_unfit(input.units(4), misfit)
-    input.read_or_unfit(if units >= 0 { Percent.units(units) } else { none }, "must be at least 0")
+    Percent.units(try percent_reader.read_units(edit input))
   }
 }
 
 pub ExchangeRate is Json {
-  fn put_to(self, edit out: json.Out, _: format.Levels) { out.put_units(@units, 12) }
+  fn put_to(self, edit out: json.Out, _: format.Levels) {
+    out.put_units(@units, exchange_rate_places)
+  }
 
   fn get_from<I: format.Reader of json.In>(edit input: I, _: format.Levels) -> ExchangeRate? {
-    misfit = "must be a number with at most 12 places, above 0 and up to 9223372.036854775807"
-    units = try input.read_or_unfit(input.units(12), misfit)
-    input.read_or_unfit(
-      if units > 0 { ExchangeRate.units(units) } else { none },
-      "must be more than 0",
-    )
+    ExchangeRate.units(try exchange_rate_reader.read_units(edit input))
   }
 }
 
@@ -174,7 +211,7 @@ internal fn Currency.percent_of(
 ) -> Amount? {
   claim is_exact_if_it_fits(result, @spec_percent_of(fare, percent, share))
 
-  @round_share(i128(fare) * percent.units, 1_000_000, share)
+  @round_share(i128(fare) * percent.units, hundred_percent.units, share)
 }
 
 // The rounded value in this currency of `amount` in `from`. A rate has 12 places.
@@ -199,5 +236,6 @@ internal fn Currency.convert(
 ) -> Amount? {
   claim is_exact_if_it_fits(result, @spec_convert(amount, from, rate, share))
 
-  @round_share(i128(amount) * rate.units, 10.pow(12 + from.decimals - @decimals), share)
+  denominator = 10.pow(exchange_rate_places + from.decimals - @decimals)
+  @round_share(i128(amount) * rate.units, denominator, share)
 }
