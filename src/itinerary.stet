@@ -30,8 +30,8 @@ pub data Stop {
 
 Stop is Json { wait as "wait_seconds" }
 
-// What happens between two flights, whatever the limits are. `to_stop` classifies it, by the
-// tables' limits for the breakdown, and by a charge's limits for its trips.
+// What happens between two flights, whatever the limits are. The breakdown judges it by the
+// tables' limits, and each charge by the limits that its trips go by.
 pub data Layover {
   wait: Duration,
   is_domestic: Bool,           // Whether both flights stay within one country.
@@ -204,9 +204,13 @@ fn layover_before(flights: [Flight], at: Size, airports: Airports) -> Layover? {
 }
 
 // This is the one place where a wait is compared with its limit.
-internal fn Layover.to_stop(self, limits: ConnectionLimits) -> Stop {
+internal fn Layover.is_within(self, limits: ConnectionLimits) -> Bool {
   minutes = if @is_domestic { limits.domestic_minutes } else { limits.international_minutes }
-  if @wait > 1m * minutes { return Stop { kind: :stopover, wait: @wait } }
+  @wait <= 1m * minutes
+}
+
+fn Layover.to_stop(self, limits: ConnectionLimits) -> Stop {
+  if not @is_within(limits) { return Stop { kind: :stopover, wait: @wait } }
   Stop { kind: :connection, wait: @wait, broken_by: @break_reason }
 }
 

@@ -54,8 +54,7 @@ fn connects_before(legs: [Leg], at: Size, limits: ConnectionLimits) -> Bool {
   claim result == spec_connects_before(legs, at, limits)
 
   layover = legs[at].layover_before else return false
-  stop = layover.to_stop(limits)
-  stop.kind is :connection and stop.broken_by is none
+  layover.break_reason is none and layover.is_within(limits)
 }
 
 // Returns the trip that begins with the flight `first`. It's inline because a journey of stopovers
