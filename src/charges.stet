@@ -3,7 +3,7 @@ import time
 import ./itinerary { ConnectionLimits, Leg }
 import ./money { Money, Percent, Share }
 import ./passengers { Passenger }
-import ./places { Area, Place }
+import ./places { Area }
 import ./trips { Trip }
 
 pub data Charge {

@@ -2,6 +2,8 @@
 // and after.
 part of pricing
 
+import ./tariff { Tables }
+
 pub spec fn differ_only_in_charges(one: Tariff, other: Tariff) -> Bool {
   identical(other.tables, Tables { ..one.tables, charges: other.tables.charges })
 }

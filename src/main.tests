@@ -1,7 +1,7 @@
 // Runs the real main on a simulated machine, to test its arguments, output and exit codes. The
 // rules are tested by subject in test/, through `receipt_of`, `json_of` and `refusal_of`.
-import server/scenarios { CommandResult, run_command, start_command, write_file }
-import ./helpers { day, example_booking_json, example_tables_json, flights_through }
+import server/scenarios { CommandResult, run_command, start_command }
+import ./helpers { example_booking_json, example_tables_json }
 
 // Runs the command on a machine that has just the files "tables" and "booking".
 fn run_on(

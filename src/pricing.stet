@@ -8,8 +8,8 @@ import ./due { Due }
 import ./itinerary { Flight, Stop }
 import ./money { Amount, CurrencyCode, Decimals }
 import ./passengers { Passenger }
-import ./tariff { Tables, Tariff, share_is_within_cost }
-import ./tickets { FlightPrice, Journey, Ticket }
+import ./tariff { Tariff }
+import ./tickets { Journey, Ticket }
 
 pub data Booking { currency: CurrencyCode, flights: List<Flight>, passengers: List<Passenger> }
 

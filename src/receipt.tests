@@ -1,7 +1,6 @@
 import json
 import ./charges { Charge }
 import ./helpers { example_booking, example_tables, tables_with }
-import ./pricing { Booking }
 import ./tariff { Tables }
 
 // The receipt's lines, without their padding.

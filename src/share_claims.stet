@@ -2,6 +2,7 @@
 part of pricing
 
 import ./itinerary { Leg }
+import ./tariff { share_is_within_cost }
 import ./trips { Trip }
 
 // Whatever a passenger is charged, it's no more than the charge's full amount for the same flight

@@ -1,6 +1,7 @@
 // What a passenger can rely on about trips, in terms of their booking and its breakdown.
 part of pricing
 
+import ./tickets { FlightPrice }
 import ./trips
 
 // Each flight is in exactly one trip for each charge, and that trip runs on exactly as long as the
